@@ -1,0 +1,21 @@
+# Notes
+
+## Open questions about the spec
+- **What happens to the later throws when she changes one?** One throw can't change alone without a
+  collision. The toy forgets what came after it, and plans the fewest throws that rejoin the pattern
+  in time, on the beat where it would have been anyway. She can follow that plan or keep improvising.
+- **Where may a bridge leave and enter?** It runs from the end of the first pattern, as typed, to the
+  start of the second, as typed. So 3 to 51 and 3 to 15 have different bridges.
+- **What is "the whole routine"?** The first pattern, the bridge, the second pattern and a bridge
+  back, over and over.
+- **Are there throws above 9?** No. The spec says digits, so letters are refused.
+
+## Rules that must always hold
+1. Two balls never land on the same beat.
+2. The number of balls never changes while I juggle, rewind or improvise.
+3. A pattern is refused only if its throws collide, and then I'm shown which ones. Any other pattern
+   can be juggled forever.
+4. A height is shown as free exactly when I may throw it, and a throw that's refused changes nothing.
+5. Rewinding puts every ball back where it was.
+6. I'm offered a bridge exactly when both patterns have the same number of balls. It really leads
+   from one into the other, and no bridge is shorter.

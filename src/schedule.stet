@@ -1,0 +1,71 @@
+// When each ball lands next, and what a throw does to that.
+
+pub const max_height = 9
+
+// How many beats pass before a ball is thrown again. A 0 is a beat with an empty hand.
+pub type Height = Int where 0 <= it <= max_height
+
+// How many beats are left until a ball is thrown. At 0 it's in the hand.
+pub type Wait = Int where 0 <= it < max_height
+
+// A ball is known by its position in `waits`.
+pub type Ball = Size
+
+pub type Schedule { pub readonly waits: List<Wait> }
+  // Two balls never land on the same beat.
+  claim @waits.all_distinct(wait => wait)
+
+pub type Refusal = empty_hand | must_throw | taken(Ball)
+
+// Whether a juggler could make this throw: an empty hand can only rest, and a ball has to go to a
+// later beat on which no other lands.
+pub spec fn is_possible(waits: [Int], height: Int) -> Bool {
+  if waits.has(0) { 1 <= height <= 9 and not waits.has(height) } else { height == 0 }
+}
+
+// The waits one beat later. Only the ball in the hand gets a new landing beat.
+pub spec fn after_throw(waits: [Int], height: Int) -> [Int] {
+  waits.map(wait => if wait == 0 { height - 1 } else { wait - 1 })
+}
+
+// Returns a schedule with a ball for each wait that `is_booked` accepts, the earliest first.
+pub fn Schedule.new(is_booked: fn(Wait) -> Bool) -> Schedule {
+  var waits = List<Wait>()
+  for wait in 0..max_height {
+    if is_booked(wait) { waits.push(wait) }
+  }
+
+  Schedule { waits }
+}
+
+pub fn Schedule.ball_count(self) -> Size { @waits.size }
+
+// Returns the ball that lands this many beats from now.
+pub fn Schedule.ball_at(self, wait: Int) -> Ball? { @waits.find_where(each => each == wait) }
+
+// Returns why this height can't be thrown now, or none if it's free.
+pub fn Schedule.refusal(self, height: Height) -> Refusal? {
+  claim (result is none) == is_possible(@waits, height)
+  claim if result is some(:taken(ball)) { ball < @waits.size and @waits[ball] == height }
+
+  if @ball_at(0) is none {
+    return if height == 0 { none } else { :empty_hand }
+  }
+
+  if height == 0 { return :must_throw }
+  :taken(try @ball_at(height))
+}
+
+pub fn Schedule.is_free(self, height: Height) -> Bool { @refusal(height) is none }
+
+// Makes a throw and moves on to the next beat.
+pub fn Schedule.throw(edit self, height: Height) {
+  require @is_free(height)
+  claim @waits == after_throw(old @waits, height)
+  claim @ball_count() == (old self).ball_count()
+
+  @waits = @waits.map(wait => if wait == 0 { height - 1 } else { wait - 1 })
+}
+
+// The juggler is never stuck: a 9 is free if she holds a ball, and a 0 if she doesn't.
+claim every schedule: Schedule { schedule.is_free(0) or schedule.is_free(max_height) }

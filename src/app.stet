@@ -7,7 +7,7 @@ pub type App {
   pub readonly refused: (Height, Refusal)? = none,
 }
 
-pub fn App.new() -> App { App { schedule: Schedule.new(wait => wait < 3) } }
+pub fn App.new() -> App { App { schedule: Schedule.new([0, 1, 2]) } }
 
 pub fn App.throw(edit self, height: Height) {
   @refused = @schedule.refusal(height).map(refusal => (height, refusal))

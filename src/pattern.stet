@@ -1,5 +1,7 @@
 // Patterns: throws that repeat forever, and the collisions that stop digits from being one.
-import ./schedule { Height, Schedule, after_throw, is_possible, max_height }
+part pattern_lemmas
+
+import ./schedule { Height, Schedule, Wait, after_throw, is_possible, max_height, same_beats }
 
 pub type Pattern { pub readonly throws: List<Height> }
   claim @throws.size > 0
@@ -19,9 +21,10 @@ pub spec fn landing(throws: [Int], beat: Int) -> Int {
   if throws.size == 0 { beat } else { beat + throws[beat.floor_mod(throws.size)] }
 }
 
+// One round is enough to look at, as `no_two_land_together` shows.
 pub spec fn never_collides(throws: [Int]) -> Bool {
-  every a: Int, b: Int {
-    if a != b { landing(throws, a) != landing(throws, b) }
+  every first in 0..throws.size, second in first + 1..first + 10 {
+    landing(throws, first) != landing(throws, second)
   }
 }
 
@@ -64,7 +67,6 @@ pub fn Pattern.new(take throws: List<Height>) -> Pattern {
   collisions = find_collisions(throws)
   if not collisions.is_empty() { fail Problem.collides(throws, collisions) }
 
-  proof first_round_is_enough(throws)
   Pattern { throws }
 }
 
@@ -84,23 +86,58 @@ pub fn digits(throws: [Height]) -> Text { throws.map(height => "{height}").join(
 
 pub fn Pattern.height_on(self, beat: Int) -> Height { height_on(@throws, beat) }
 
-proof fn first_round_is_enough(throws: [Int]) {
-  require throws.size > 0, every height in throws { 0 <= height <= 9 }
-  require every first in 0..throws.size, second in first + 1..first + 10 {
-    landing(throws, first) != landing(throws, second)
-  }
-
-  claim never_collides(throws)
-
-  prove every a: Int, b: Int {
-    if a < b { landing(throws, a) != landing(throws, b) }
-  } by {
-    rounds_repeat(throws, a, -a.floor_div(throws.size))
-    rounds_repeat(throws, b, -a.floor_div(throws.size))
-  }
+// Whether a throw from before `beat` lands on `target`.
+spec fn is_booked(throws: [Int], beat: Int, target: Int) -> Bool {
+  any earlier in beat - 9..beat { landing(throws, earlier) == target }
 }
 
-proof fn rounds_repeat(throws: [Int], beat: Int, rounds: Int) {
-  require throws.size > 0
-  claim landing(throws, beat + rounds * throws.size) == landing(throws, beat) + rounds * throws.size
+fn Pattern.has_booked(self, beat: Int, target: Int) -> Bool {
+  claim result == is_booked(@throws, beat, target)
+
+  for earlier in beat - max_height..beat {
+    if earlier + @height_on(earlier) == target { return true }
+  }
+
+  false
+}
+
+// Whether these are the waits of the balls just before this beat's throw.
+spec fn are_waits_on(waits: [Int], throws: [Int], beat: Int) -> Bool {
+  (every wait in waits { 0 <= wait < 9 })
+    and every wait in 0..9 { waits.has(wait) == is_booked(throws, beat, beat + wait) }
+}
+
+// Returns where the balls are just before this beat's throw, the first to land first.
+pub fn Pattern.schedule_on(self, beat: Int) -> Schedule {
+  claim are_waits_on(result.waits, @throws, beat)
+
+  var waits = List<Wait>()
+  for wait in 0..max_height {
+    invariant every each in waits { each < wait }
+    invariant every each in 0..wait { waits.has(each) == is_booked(@throws, beat, beat + each) }
+
+    if @has_booked(beat, beat + wait) { waits.push(wait) }
+  }
+
+  Schedule.new(waits)
+}
+
+pub fn Pattern.ball_count(self) -> Size { @schedule_on(0).ball_count() }
+
+// On every beat, the pattern's throw is free, and leaves the balls ready for its next one.
+pub proof fn can_be_juggled_forever(pattern: Pattern, beat: Int) {
+  require beat < Int.max_value()
+  claim is_possible(pattern.schedule_on(beat).waits, pattern.height_on(beat))
+  claim same_beats(
+    after_throw(pattern.schedule_on(beat).waits, pattern.height_on(beat)),
+    pattern.schedule_on(beat + 1).waits,
+  )
+
+  throw_is_possible(pattern.schedule_on(beat).waits, pattern.throws, beat)
+  throw_leads_on(
+    pattern.schedule_on(beat).waits,
+    pattern.schedule_on(beat + 1).waits,
+    pattern.throws,
+    beat,
+  )
 }

@@ -36,3 +36,18 @@ test "all digits up to four long are accepted just if they pass the permutation 
     }
   }
 }
+
+expect Pattern.parse("3").schedule_on(0).waits == [0, 1, 2]
+expect Pattern.parse("51").schedule_on(0).waits == [0, 1, 3]
+expect Pattern.parse("51").schedule_on(-1).waits == [0, 2, 4]
+expect Pattern.parse("0").ball_count() == 0
+expect Pattern.parse("9").ball_count() == 9
+
+test "a pattern has as many balls as the average of its digits, on every beat" {
+  for number in 0..10_000 {
+    pattern = Pattern.parse(number.zero_pad(4)) catch _ { continue }
+    for beat in 0..4 {
+      expect pattern.schedule_on(beat).ball_count() * 4 == pattern.throws.sum()
+    }
+  }
+}

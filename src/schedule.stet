@@ -28,12 +28,13 @@ pub spec fn after_throw(waits: [Int], height: Int) -> [Int] {
   waits.map(wait => if wait == 0 { height - 1 } else { wait - 1 })
 }
 
-// Returns a schedule with a ball for each wait that `is_booked` accepts, the earliest first.
-pub fn Schedule.new(is_booked: fn(Wait) -> Bool) -> Schedule {
-  var waits = List<Wait>()
-  for wait in 0..max_height {
-    if is_booked(wait) { waits.push(wait) }
-  }
+// Whether the same beats are booked, whichever balls have booked them.
+pub spec fn same_beats(a: [Int], b: [Int]) -> Bool {
+  every wait: Int { a.has(wait) == b.has(wait) }
+}
+
+pub fn Schedule.new(take waits: List<Wait>) -> Schedule {
+  proved require waits.all_distinct(wait => wait)
 
   Schedule { waits }
 }

@@ -1,0 +1,80 @@
+// Why a pattern whose first round has no collision can be juggled forever.
+part of pattern
+
+proof fn throw_is_possible(waits: [Int], throws: [Int], beat: Int) {
+  require throws.size > 0, never_collides(throws), every height in throws { 0 <= height <= 9 }
+  require are_waits_on(waits, throws, beat)
+  claim is_possible(waits, landing(throws, beat) - beat)
+
+  every_beat_is_landed_on(throws, beat)
+  spec height = landing(throws, beat) - beat
+  prove waits.has(0) == is_booked(throws, beat, beat)
+  prove every earlier in beat - 9..beat { landing(throws, earlier) != beat + height } by {
+    no_two_land_together(throws, earlier, beat)
+  }
+
+  prove not waits.has(height)
+}
+
+proof fn throw_leads_on(waits: [Int], next: [Int], throws: [Int], beat: Int) {
+  require throws.size > 0, every height in throws { 0 <= height <= 9 }
+  require are_waits_on(waits, throws, beat), are_waits_on(next, throws, beat + 1)
+  require is_possible(waits, landing(throws, beat) - beat)
+  claim same_beats(after_throw(waits, landing(throws, beat) - beat), next)
+
+  spec height = landing(throws, beat) - beat
+  prove every wait in 0..9 {
+    is_booked(throws, beat + 1, beat + 1 + wait)
+      == (height == wait + 1 or is_booked(throws, beat, beat + 1 + wait))
+  }
+
+  prove not is_booked(throws, beat, beat + 9)
+  prove every wait in 0..9 {
+    next.has(wait) == (height == wait + 1 or waits.has(wait + 1))
+  }
+}
+
+spec fn landing_in_round(throws: [Int], beat: Int) -> Int {
+  if throws.size == 0 { 0 } else { landing(throws, beat).floor_mod(throws.size) }
+}
+
+// A round's throws land on different beats of the round, and there are as many throws as beats. So
+// a ball arrives for each beat that needs one.
+proof fn every_beat_is_landed_on(throws: [Int], beat: Int) {
+  require throws.size > 0, never_collides(throws), every height in throws { 0 <= height <= 9 }
+  claim any earlier in beat - 9..=beat { landing(throws, earlier) == beat }
+
+  spec size = throws.size
+  prove every a in 0..size, b in 0..size {
+    if a != b { landing_in_round(throws, a) != landing_in_round(throws, b) }
+  } by {
+    rounds_repeat(throws, a, -landing(throws, a).floor_div(size))
+    rounds_repeat(throws, b, -landing(throws, b).floor_div(size))
+    no_two_land_together(
+      throws,
+      a - landing(throws, a).floor_div(size) * size,
+      b - landing(throws, b).floor_div(size) * size,
+    )
+  }
+
+  pigeonhole_in_range(range_list(0, size), at => landing_in_round(throws, at), 0, size)
+  spec source = range_list(0, size)
+      .find_where(at => landing_in_round(throws, at) == beat.floor_mod(size))
+    else 0
+  rounds_repeat(throws, source, beat.floor_div(size) - landing(throws, source).floor_div(size))
+}
+
+proof fn no_two_land_together(throws: [Int], a: Int, b: Int) {
+  require throws.size > 0, never_collides(throws), every height in throws { 0 <= height <= 9 }
+  claim if a != b { landing(throws, a) != landing(throws, b) }
+
+  spec rounds = -min(a, b).floor_div(throws.size)
+  rounds_repeat(throws, a, rounds)
+  rounds_repeat(throws, b, rounds)
+  prove 0 <= min(a, b) + rounds * throws.size < throws.size
+}
+
+proof fn rounds_repeat(throws: [Int], beat: Int, rounds: Int) {
+  require throws.size > 0
+  claim landing(throws, beat + rounds * throws.size) == landing(throws, beat) + rounds * throws.size
+}

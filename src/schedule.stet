@@ -30,7 +30,7 @@ pub spec fn after_throw(waits: [Int], height: Int) -> [Int] {
 
 // Whether the same beats are booked, whichever balls have booked them.
 pub spec fn same_beats(a: [Int], b: [Int]) -> Bool {
-  every wait: Int { a.has(wait) == b.has(wait) }
+  a.all(wait => b.has(wait)) and b.all(wait => a.has(wait))
 }
 
 pub fn Schedule.new(take waits: List<Wait>) -> Schedule {

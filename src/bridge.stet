@@ -36,7 +36,7 @@ pub fn of_length(from: Schedule, goal: Schedule, beats: Size) -> List<Height> {
 
   height = first_throw(from, goal, beats)
   var next = from
-  next.throw(height)  // allow(slow-guard): it looks at nine balls at most
+  next.throw(height)
   [height] + of_length(next, goal, beats - 1)
 }
 

@@ -60,12 +60,40 @@ pub fn Schedule.refusal(self, height: Height) -> Refusal? {
 pub fn Schedule.is_free(self, height: Height) -> Bool { @refusal(height) is none }
 
 // Makes a throw and moves on to the next beat.
+// allow(slow-guard): there are nine balls at most
 pub fn Schedule.throw(edit self, height: Height) {
   require @is_free(height)
   claim @waits == after_throw(old @waits, height)
   claim @ball_count() == (old self).ball_count()
 
   @waits = @waits.map(wait => if wait == 0 { height - 1 } else { wait - 1 })
+}
+
+// Whether the throw on the beat before could have had this height. Only a 9 leaves a wait of 8.
+fn Schedule.could_follow(self, height: Height) -> Bool {
+  (height == 0 or @ball_at(height - 1) is not none)
+    and (height == max_height or @ball_at(max_height - 1) is none)
+}
+
+// Goes back a beat, given the height that was thrown on it.
+// allow(slow-guard): there are nine balls at most
+pub fn Schedule.take_back(edit self, height: Height) {
+  require @could_follow(height)
+  claim is_possible(@waits, height) and after_throw(@waits, height) == old @waits
+
+  @waits = @waits.map(wait => if wait == height - 1 { 0 } else { wait + 1 })
+}
+
+// Taking back a throw puts every ball where it was.
+pub fn taking_back_undoes(schedule: Schedule, height: Height) -> Bool {
+  require schedule.is_free(height)
+  claim result
+  claim never panics
+
+  var later = schedule
+  later.throw(height)
+  later.take_back(height)
+  later.waits == schedule.waits
 }
 
 // The juggler is never stuck: a 9 is free if she holds a ball, and a 0 if she doesn't.

@@ -26,3 +26,9 @@ test "a ball in the hand has to be thrown, and an empty hand has to rest" {
 
 expect free_heights(Schedule.new([0, 1, 2, 3, 4, 5, 6, 7, 8])) == [9]
 expect free_heights(Schedule.new([])) == [0]
+
+test "a throw can be taken back" {
+  var schedule = Schedule.new([4, 0, 1])
+  schedule.take_back(5)
+  expect schedule.waits == [0, 1, 2]
+}

@@ -1,0 +1,87 @@
+// A pattern as it's being juggled: the beat that it has reached, and the throws that were changed.
+import ./bridge
+import ./pattern { Pattern }
+import ./schedule { Ball, Height, Refusal, Schedule, after_throw, is_possible }
+
+// Who chose a throw. After one of the player's, the toy plans a way back into the pattern.
+pub type Source = pattern | player | way_back
+
+pub data Throw { height: Height, source: Source }
+
+// A throw with the ball that makes it. A 0 has no ball.
+pub data Flight { beat: Int, height: Height, source: Source, ball: Ball? }
+
+pub type Performance {
+  pub readonly pattern: Pattern,
+  // The beat whose throw is next. It starts at 0, with the pattern already in the air.
+  pub readonly beat: Size = 0,
+  pub readonly schedule: Schedule,
+  // The throws that aren't the pattern's, by beat. With them, rewinding needs no history.
+  departures: Map<Int, Throw> = Map(),
+}
+  // The number of balls never changes.
+  claim every method { @schedule.waits.size == old @schedule.waits.size }
+
+pub fn Performance.new(take pattern: Pattern) -> Performance {
+  Performance { schedule: pattern.schedule_on(0), pattern }
+}
+
+// Returns the throw that was made on a beat, or that's planned for it.
+pub fn Performance.throw_on(self, beat: Int) -> Throw {
+  @departures.get(beat) else Throw { height: @pattern.height_on(beat), source: :pattern }
+}
+
+pub fn Performance.step(edit self) {
+  @schedule.throw(@throw_on(@beat).height)
+  @beat += 1
+}
+
+pub fn Performance.rewind(edit self) {
+  require @beat > 0
+
+  @beat -= 1
+  @schedule.take_back(@throw_on(@beat).height)
+}
+
+// Throws a height of the player's choice. If it isn't the planned one, the later throws are
+// forgotten.
+pub fn Performance.throw(edit self, height: Height) {
+  claim succeeds == is_possible(old @schedule.waits, height)
+  claim if succeeds { @schedule.waits == after_throw(old @schedule.waits, height) }
+  claim if fails { identical(self, old self) }
+
+  if @schedule.refusal(height) is some(refusal) { fail refusal }
+
+  is_change = height != @throw_on(@beat).height
+  @departures[@beat] = Throw { height, source: :player }
+  @schedule.throw(height)
+  @beat += 1
+  if is_change { @plan_way_back() }
+}
+
+// Plans the fewest throws that rejoin the pattern in time, where it would have been anyway.
+fn Performance.plan_way_back(edit self) {
+  now = @beat
+  @departures.retain((beat, _) => beat < now)
+
+  var beats = 0
+  while not bridge.can_reach(@schedule, @pattern.schedule_on(now + beats), beats) { beats += 1 }
+
+  for at, height in bridge.of_length(@schedule, @pattern.schedule_on(now + beats), beats) {
+    @departures[now + at] = Throw { height, source: :way_back }
+  }
+}
+
+// Returns the flights of the last `before` beats, and then those of the next `after`.
+pub fn Performance.flights(self, before: Size, after: Size) -> List<Flight> {
+  var schedule = @schedule, flights = List<Flight>()
+  for beat in reverse @beat - before..@beat { schedule.take_back(@throw_on(beat).height) }
+
+  for beat in @beat - before..@beat + after {
+    Throw { height, source } = @throw_on(beat)
+    flights.push(Flight { beat, height, source, ball: schedule.ball_at(0) })
+    schedule.throw(height)
+  }
+
+  flights
+}

@@ -1,15 +1,79 @@
 // The state of the toy, and what the player can do to it.
-import ./schedule { Height, Refusal, Schedule }
+import ./pattern { Pattern }
+import ./performance { Performance }
+import ./schedule { Height, Refusal }
+
+// The picture moves in ticks, and the rules in whole beats.
+pub const ticks_per_beat = 12
+
+// In beats a minute.
+const tempos = [40, 60, 90, 120, 160, 210, 280]
+
+type Tempo = Int where 0 <= it < tempos.size
 
 pub type App {
-  pub readonly schedule: Schedule,
+  pub readonly performance: Performance,
+  pub readonly is_playing: Bool = false,
   // The height that she just tried, if it wasn't free.
   pub readonly refused: (Height, Refusal)? = none,
+  // How many ticks the picture is behind the performance. After a rewind it's ahead.
+  lag: Int = 0,
+  tempo: Tempo = 3,
 }
 
-pub fn App.new() -> App { App { schedule: Schedule.new([0, 1, 2]) } }
+pub fn App.new(take pattern: Pattern) -> App { App { performance: Performance.new(pattern) } }
+
+// The moment that the picture shows, in ticks from beat 0.
+pub fn App.time(self) -> Int { @performance.beat * ticks_per_beat - @lag }
+
+pub fn App.is_moving(self) -> Bool { @is_playing or @lag != 0 }
+
+pub fn App.beats_per_minute(self) -> Int { tempos[@tempo] }
+
+pub fn App.tick_length(self) -> Duration { 1m / (@beats_per_minute() * ticks_per_beat) }
+
+pub fn App.tick(edit self) {
+  if @is_playing and @lag == 0 {
+    @performance.step()
+    @lag = ticks_per_beat
+  }
+
+  @lag -= @lag.sign()
+}
+
+pub fn App.toggle_playing(edit self) {
+  @refused = none
+  @is_playing = not @is_playing
+}
+
+pub fn App.speed_up(edit self) { @tempo = min(@tempo + 1, tempos.size - 1) }
+
+pub fn App.slow_down(edit self) { @tempo = max(@tempo - 1, 0) }
+
+pub fn App.step(edit self) {
+  @pause()
+  @performance.step()
+  @lag = ticks_per_beat
+}
+
+pub fn App.rewind(edit self) {
+  @pause()
+  if @performance.beat == 0 { return }
+  @performance.rewind()
+  @lag = -ticks_per_beat
+}
 
 pub fn App.throw(edit self, height: Height) {
-  @refused = @schedule.refusal(height).map(refusal => (height, refusal))
-  if @refused is none { @schedule.throw(height) }
+  @pause()
+  @performance.throw(height) catch refusal {
+    @refused = (height, refusal)
+    return
+  }
+
+  @lag = ticks_per_beat
+}
+
+fn App.pause(edit self) {
+  @is_playing = false
+  @refused = none
 }

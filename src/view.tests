@@ -1,20 +1,80 @@
 // A Session runs the view with no terminal.
+import ./pattern { Pattern }
 
-// Returns the text on the screen after these keys are typed.
-fn screen_after(keys: Str) -> Text {
-  var app = App.new(), session = ui.Session.new((80, 24))
-  session.send_keys(keys)
-  frame = session.render((edit provider) => with ui.View = edit provider { show(edit app) })
-  frame.text()
+const right = "\x1b[C"
+const left = "\x1b[D"
+
+type Toy { app: App, session: ui.Session }
+
+fn juggling(text: Str) -> Toy {
+  Toy { app: App.new(Pattern.parse(text)), session: ui.Session.new((80, 24)) }
 }
 
-test "a digit throws the ball in the hand" {
-  expect screen_after("").contains("lands A B C · ·")
-  expect screen_after("5").contains("lands B C · · A")
+fn Toy.screen(edit self) -> Text {
+  @session.render((edit provider) => with ui.View = edit provider { show(edit @app) }).text()
 }
 
-test "a throw that would collide is refused" {
-  screen = screen_after("54")
-  expect screen.contains("That 4 would land on the same beat as ball A.")
-  expect screen.contains("lands B C · · A")
+fn Toy.wait(edit self, ticks: Int) {
+  for _ in 0..ticks {
+    @session.advance(@app.tick_length())
+    _ = @screen()
+  }
+}
+
+// Types the keys, and returns the screen once the picture has caught up.
+fn Toy.press(edit self, keys: Str) -> Text {
+  @session.send_keys(keys)
+  _ = @screen()
+  @wait(12)
+  @screen()
+}
+
+// Returns a row of the strip, with single spaces.
+fn row(screen: Str, title: Str) -> Text {
+  line = screen.lines().first_where(line => line.trim().starts_with(title)) else panic("no {title}")
+  line.trim().trim_prefix(title).words().list().join(" ")
+}
+
+test "the strip shows the booked beats, the free heights and the throws to come" {
+  var toy = juggling("51")
+  screen = toy.screen()
+  expect row(screen, "lands") == "A B · C · · · · · ·"
+  expect row(screen, "free") == "× 2 × 4 5 6 7 8 9"
+  expect row(screen, "throw") == "5 1 5 1 5 1 5 1 5 1"
+  expect screen.contains("3 balls") and screen.contains("Beat 1: A goes to beat 6 with a 5.")
+}
+
+test "a step books a beat, and a rewind brings back the same screen" {
+  var toy = juggling("51")
+  start = toy.screen()
+  expect row(toy.press(right), "lands") == "A B · C · A · · · · ·"
+  expect toy.press(left) == start
+  expect toy.press(left) == start
+}
+
+test "a changed throw is followed by a way back into the pattern" {
+  var toy = juggling("3")
+  screen = toy.press("{right}{right}{left}5")
+  expect row(screen, "throw").starts_with("3 5 2 2 3 3")
+  expect screen.contains("Beat 3: C goes to beat 5 with a 2, to rejoin the pattern.")
+}
+
+test "a throw that isn't free is refused with the reason" {
+  var toy = juggling("3")
+  before = toy.press("5")
+  after = toy.press("4")
+  expect after.contains("That 4 would land on the same beat as ball A.")
+  expect row(after, "lands") == row(before, "lands")
+  expect toy.press("0").contains("A 0 is for an empty hand")
+  expect row(toy.press("55"), "free") == "0"
+  expect toy.press("3").contains("the only throw is 0")
+}
+
+test "Space plays until it's pressed again, at a speed that she can change" {
+  var toy = juggling("3")
+  expect toy.press(" +").contains("Playing at 160 beats a minute.")
+  toy.wait(36)
+  expect toy.press(" ").contains("Beat 5:")
+  expect toy.press("---------- ").contains("Playing at 40 ")
+  expect toy.press("++++++++++").contains("Playing at 280 ")
 }

@@ -1,0 +1,22 @@
+// Where each beat is across a picture.
+import extra/tui { Frame, Style }
+
+// `origin` is the column of beat 0, which may be far off the screen.
+pub data Axis { origin: Int, beat_width: Int }
+
+pub fn Axis.column_of(self, beat: Int) -> Int { @origin + beat * @beat_width }
+
+// Writes text centered on a beat, unless the frame's edge would cut it.
+pub fn Axis.put(self, edit frame: Frame, beat: Int, row: Int, text: Str, style: Style) {
+  width = text.char_count()
+  column = @column_of(beat) - width / 2
+  if 0 <= column <= frame.columns - width { frame.put(column, row, text, style) }
+}
+
+// The player counts beats from 1. If the numbers are too wide for every beat, some are left out.
+pub fn Axis.put_number(self, edit frame: Frame, beat: Int, row: Int, style: Style) {
+  number = "{beat + 1}"
+  if (beat + 1) % (number.size + 1).ceil_div(@beat_width) == 0 {
+    @put(edit frame, beat, row, number, style)
+  }
+}

@@ -1,0 +1,34 @@
+// Lays out the picture of a performance.
+import extra/tui { Frame }
+import ./app { ticks_per_beat }
+import ./axis { Axis }
+import ./palette
+import ./performance { Performance }
+import ./schedule { max_height }
+import ./strip
+
+const titles_width = 6
+
+// `time` is in ticks, and is within a beat of the performance.
+pub fn draw(edit frame: Frame, performance: Performance, time: Int) {
+  left = titles_width
+  strip_top = frame.rows - strip.Row.all.size
+  for row in strip.Row.all {
+    frame.put(left - titles_width, strip_top + Int(row), row.title.pad_start(5), palette.muted)
+  }
+
+  var timeline = Frame.new((max(frame.columns - left, 0), frame.rows))
+  draw_timeline(edit timeline, strip_top, performance, time)
+  frame.put_frame(left, 0, timeline)
+}
+
+// The present stays in one column, with room after it for the highest throw, and the beats scroll.
+fn draw_timeline(edit frame: Frame, strip_top: Int, performance: Performance, time: Int) {
+  beat_width = (frame.columns / 13).clamp(3, 7)
+  now_column = max(frame.columns - max_height * beat_width - 3, 1)
+  axis = Axis { origin: now_column - time * beat_width / ticks_per_beat, beat_width }
+
+  // A ball that's in sight may have been thrown well before the left edge.
+  flights = performance.flights(now_column / beat_width + max_height + 2, max_height + 2)
+  strip.draw(edit frame, strip_top, axis, performance, flights)
+}

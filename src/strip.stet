@@ -1,0 +1,46 @@
+// The strip of beats: which ball has booked each, what's thrown on it, and which heights are free.
+import extra/tui { Frame, Style }
+import ./axis { Axis }
+import ./palette { ball_name, ball_style, muted }
+import ./performance { Flight, Performance }
+import ./schedule { Ball, max_height }
+
+pub table Row | title: Str {
+  lands       | "lands"
+  free        | "free"
+  throw       | "throw"
+  beat        | "beat"
+}
+
+pub fn draw(edit frame: Frame, top: Int, axis: Axis, performance: Performance, flights: [Flight]) {
+  for flight in flights {
+    if flight.beat < 0 { continue }
+
+    wait = flight.beat - performance.beat
+    ball = if wait < 0 { flight.ball } else { performance.schedule.ball_at(wait) }
+    (landing, landing_style) = landing_mark(ball, is_past: wait < 0)
+    axis.put(edit frame, flight.beat, top + Int(Row.lands), landing, landing_style)
+
+    throw_style = Style { ..palette.source_style(flight.source), dim: wait > 0 }
+    axis.put(edit frame, flight.beat, top + Int(Row.throw), "{flight.height}", throw_style)
+
+    number_style = if wait == 0 { palette.strong } else { muted }
+    axis.put_number(edit frame, flight.beat, top + Int(Row.beat), number_style)
+  }
+
+  // Each height is under the beat where it would land.
+  for height in 0..=max_height {
+    (mark, style) = match performance.schedule.refusal(height) {
+      none => ("{height}", palette.good)
+      some(:taken(_)) => ("×", muted)
+      some(:empty_hand | :must_throw) => continue
+    }
+
+    axis.put(edit frame, performance.beat + height, top + Int(Row.free), mark, style)
+  }
+}
+
+fn landing_mark(landing: Ball?, is_past: Bool) -> (Text, Style) {
+  ball = landing else return ("·", muted)
+  (" {ball_name(ball)} ", Style { ..ball_style(ball), reverse: not is_past, bold: not is_past })
+}

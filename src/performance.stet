@@ -11,6 +11,11 @@ pub data Throw { height: Height, source: Source }
 // A throw with the ball that makes it. A 0 has no ball.
 pub data Flight { beat: Int, height: Height, source: Source, ball: Ball? }
 
+pub fn Flight.landing(self) -> Int { @beat + @height }
+
+// A flight lasts until its ball is thrown again, so at any time each ball is on exactly one.
+pub fn Flight.is_under_way(self, time: F64) -> Bool { F64(@beat) < time <= F64(@landing()) }
+
 pub type Performance {
   pub readonly pattern: Pattern,
   // The beat whose throw is next. It starts at 0, with the pattern already in the air.

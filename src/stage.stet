@@ -1,9 +1,11 @@
 // Lays out the picture of a performance.
 import extra/tui { Frame }
 import ./app { ticks_per_beat }
+import ./arcs
 import ./axis { Axis }
 import ./palette
 import ./performance { Performance }
+import ./plot { Plot }
 import ./schedule { max_height }
 import ./strip
 
@@ -12,7 +14,7 @@ const titles_width = 6
 // `time` is in ticks, and is within a beat of the performance.
 pub fn draw(edit frame: Frame, performance: Performance, time: Int) {
   left = titles_width
-  strip_top = frame.rows - strip.Row.all.size
+  strip_top = max(frame.rows - strip.Row.all.size, 0)
   for row in strip.Row.all {
     frame.put(left - titles_width, strip_top + Int(row), row.title.pad_start(5), palette.muted)
   }
@@ -31,4 +33,10 @@ fn draw_timeline(edit frame: Frame, strip_top: Int, performance: Performance, ti
   // A ball that's in sight may have been thrown well before the left edge.
   flights = performance.flights(now_column / beat_width + max_height + 2, max_height + 2)
   strip.draw(edit frame, strip_top, axis, performance, flights)
+
+  for row in 0..strip_top { frame.put(now_column, row, "┊", palette.muted) }
+
+  var plot = Plot.new(frame.columns, strip_top)
+  arcs.add_flights(edit plot, axis, flights, F64(time) / F64(ticks_per_beat))
+  plot.draw(edit frame)
 }

@@ -78,3 +78,15 @@ test "Space plays until it's pressed again, at a speed that she can change" {
   expect toy.press("---------- ").contains("Playing at 40 ")
   expect toy.press("++++++++++").contains("Playing at 280 ")
 }
+
+test "every ball can be seen at every tick, forward and back" {
+  (text, balls) = each(("0", 0), ("3", 3), ("504", 3), ("97531", 5), ("900", 3), ("9", 9))
+  var toy = juggling(text)
+  for keys in [right, right, "9", right, left, left, " ", "", ""] {
+    toy.session.send_keys(keys)
+    for _ in 0..12 {
+      expect toy.screen().count("●") == balls
+      toy.wait(1)
+    }
+  }
+}

@@ -1,0 +1,20 @@
+fn text_of(plot: Plot) -> Text {
+  var frame = Frame.new((plot.columns, plot.rows))
+  plot.draw(edit frame)
+  frame.text().trim_end()
+}
+
+test "dots in one cell join up, and those outside are left out" {
+  var plot = Plot.new(2, 1)
+  for (x, y) in [(0.0, 0.0), (0.9, 0.9), (-0.1, 0.0), (2.0, 0.0), (1.0, 1.0)] {
+    plot.add_dot(Point { x, y }, Style {})
+  }
+
+  expect text_of(plot) == "⢁"
+}
+
+test "balls in the same place are drawn side by side" {
+  var plot = Plot.new(5, 1)
+  for _ in 0..3 { plot.add_ball(Point { x: 2.5, y: 0.5 }, Style {}) }
+  expect text_of(plot) == " ●●●"
+}

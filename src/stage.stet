@@ -3,6 +3,7 @@ import extra/tui { Frame }
 import ./app { ticks_per_beat }
 import ./arcs
 import ./axis { Axis }
+import ./juggler
 import ./palette
 import ./performance { Performance }
 import ./plot { Plot }
@@ -11,9 +12,19 @@ import ./strip
 
 const titles_width = 6
 
+// A narrower stage leaves out the juggler, to keep room for the strip.
+const min_columns_for_juggler = 66
+
 // `time` is in ticks, and is within a beat of the performance.
 pub fn draw(edit frame: Frame, performance: Performance, time: Int) {
-  left = titles_width
+  has_juggler = frame.columns >= min_columns_for_juggler
+  if has_juggler {
+    var plot = Plot.new(juggler.width, frame.rows)
+    juggler.add(edit plot, performance.flights(max_height + 1, 1), in_beats(time))
+    plot.draw(edit frame)
+  }
+
+  left = if has_juggler { juggler.width + 1 } else { titles_width }
   strip_top = max(frame.rows - strip.Row.all.size, 0)
   for row in strip.Row.all {
     frame.put(left - titles_width, strip_top + Int(row), row.title.pad_start(5), palette.muted)
@@ -37,6 +48,8 @@ fn draw_timeline(edit frame: Frame, strip_top: Int, performance: Performance, ti
   for row in 0..strip_top { frame.put(now_column, row, "┊", palette.muted) }
 
   var plot = Plot.new(frame.columns, strip_top)
-  arcs.add_flights(edit plot, axis, flights, F64(time) / F64(ticks_per_beat))
+  arcs.add_flights(edit plot, axis, flights, in_beats(time))
   plot.draw(edit frame)
 }
+
+fn in_beats(time: Int) -> F64 { F64(time) / F64(ticks_per_beat) }

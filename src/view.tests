@@ -31,8 +31,8 @@ fn Toy.press(edit self, keys: Str) -> Text {
 
 // Returns a row of the strip, with single spaces.
 fn row(screen: Str, title: Str) -> Text {
-  line = screen.lines().first_where(line => line.trim().starts_with(title)) else panic("no {title}")
-  line.trim().trim_prefix(title).words().list().join(" ")
+  line = screen.lines().first_where(line => line.contains("{title} ")) else panic("no {title}")
+  (line.cut_text(title).1 else "").words().list().join(" ")
 }
 
 test "the strip shows the booked beats, the free heights and the throws to come" {
@@ -79,13 +79,13 @@ test "Space plays until it's pressed again, at a speed that she can change" {
   expect toy.press("++++++++++").contains("Playing at 280 ")
 }
 
-test "every ball can be seen at every tick, forward and back" {
+test "every ball can be seen in both pictures at every tick, forward and back" {
   (text, balls) = each(("0", 0), ("3", 3), ("504", 3), ("97531", 5), ("900", 3), ("9", 9))
   var toy = juggling(text)
   for keys in [right, right, "9", right, left, left, " ", "", ""] {
     toy.session.send_keys(keys)
     for _ in 0..12 {
-      expect toy.screen().count("●") == balls
+      expect toy.screen().count("●") == 2 * balls
       toy.wait(1)
     }
   }

@@ -1,0 +1,78 @@
+// Shows why digits aren't a pattern, in words and in a picture of the throws that collide.
+import extra/tui { Frame, Style }
+import ./arcs
+import ./axis { Axis }
+import ./palette { alarm, muted }
+import ./pattern { Collision, Problem, height_on }
+import ./plot { Plot }
+import ./schedule { Height, max_height }
+
+const beat_width = 4
+const row_titles = ["lands", "throw", " beat"]
+const titles_width = 6
+
+pub fn explain(problem: Problem) -> Text {
+  match problem {
+    :empty => "Type some digits."
+    :not_a_digit(char) => "“{char}” isn't a digit."
+    :collides(throws, collisions) => explain_first(throws, collisions)
+  }
+}
+
+// Names every throw that lands together with the earliest one that collides.
+fn explain_first(throws: [Height], collisions: [Collision]) -> Text {
+  first = collisions[0].first
+  landing = first + height_on(throws, first)
+  beats = [first] + collisions.filter(each => each.first == first).map(each => each.second)
+  names = beats
+    .filter(beat => beat != landing)
+    .map(beat => "the {height_on(throws, beat)} on beat {beat + 1}")
+
+  verb = match names.size {
+    1 => "lands"
+    2 => "both land"
+    else => "all land"
+  }
+
+  on_a_rest = if beats.has(landing) { ", where the 0 needs an empty hand" } else { "" }
+  "Collision: {join_with_and(names)} {verb} on beat {landing + 1}{on_a_rest}."
+}
+
+fn join_with_and(items: [Text]) -> Text {
+  last = items.size - 1
+  if last == 0 { items[0] } else { "{items[..last].join(", ")} and {items[last]}" }
+}
+
+// Draws as many beats as fit, from the start or else from just before the first collision.
+pub fn draw(edit frame: Frame, throws: [Height], collisions: [Collision]) {
+  top = max(frame.rows - row_titles.size, 0)
+  for row, title in row_titles { frame.put(0, top + row, title, muted) }
+
+  var picture = Frame.new((max(frame.columns - titles_width, 0), frame.rows))
+  beat_count = picture.columns / beat_width
+  first = collisions[0].first
+  start = if first + max_height < beat_count { 0 } else { max(first - 1, 0) }
+  axis = Axis { origin: 2 - start * beat_width, beat_width }
+  colliding = Set.of(collisions.flat_map(each => [each.first, each.second]))
+
+  var plot = Plot.new(picture.columns, top)
+  for beat in start..start + beat_count {
+    height = height_on(throws, beat)
+    style = if colliding.has(beat) { Style { ..alarm, reverse: true } } else { palette.plain }
+    axis.put(edit picture, beat, top + 1, " {height} ", style)
+    axis.put_number(edit picture, beat, top + 2, muted)
+    arcs.add_arc(edit plot, axis, beat, height, muted)
+  }
+
+  // These go last, so that no other arc covers them.
+  for beat in max(start - max_height, 0)..start + beat_count {
+    if not colliding.has(beat) { continue }
+
+    height = height_on(throws, beat)
+    arcs.add_arc(edit plot, axis, beat, height, alarm)
+    axis.put(edit picture, beat + height, top, "╳", alarm)
+  }
+
+  plot.draw(edit picture)
+  frame.put_frame(titles_width, 0, picture)
+}

@@ -11,7 +11,12 @@ const tempos = [40, 60, 90, 120, 160, 210, 280]
 
 type Tempo = Int where 0 <= it < tempos.size
 
+// A screen for typing, with what has been typed on it.
+pub type Form = pattern(Text)
+
 pub type App {
+  // While a form is open, it hides the performance.
+  pub form: Form? = none,
   pub readonly performance: Performance,
   pub readonly is_playing: Bool = false,
   // The height that she just tried, if it wasn't free.
@@ -21,7 +26,21 @@ pub type App {
   tempo: Tempo = 3,
 }
 
-pub fn App.new(take pattern: Pattern) -> App { App { performance: Performance.new(pattern) } }
+// The toy begins by asking for a pattern. Behind that is the cascade, in case she doesn't give one.
+pub fn App.new() -> App {
+  cascade = Pattern.new([3]) catch _ { panic("3 is a pattern") }
+  App { form: :pattern(""), performance: Performance.new(cascade) }
+}
+
+pub fn App.open(edit self, take form: Form) {
+  @pause()
+  @lag = 0
+  @form = form
+}
+
+pub fn App.juggle(edit self, take pattern: Pattern) {
+  self = App { performance: Performance.new(pattern), tempo: @tempo }
+}
 
 // The moment that the picture shows, in ticks from beat 0.
 pub fn App.time(self) -> Int { @performance.beat * ticks_per_beat - @lag }

@@ -7,7 +7,6 @@ import screen_io { ScreenIo }
 import terminal
 import extra/term_ui as ui
 import ./app { App }
-import ./pattern { Pattern }
 import ./view
 
 // Steps through juggling patterns, beat by beat. The keys are listed on the screen.
@@ -31,7 +30,7 @@ fn run_on_screen(edit app: App) -> ui.Ending {
 
 fn main() -> u8 {
   _ = cli.read<Options>("juggle") catch e { return cli.report(e) }
-  var app = App.new(Pattern.parse("3"))
+  var app = App.new()
   ending = run_on_screen(edit app) catch e {
     return io.report(1, "juggle: can't use the terminal: {e}")
   }

@@ -1,10 +1,14 @@
 // What the screen shows, and what each key does.
 import extra/term_ui as ui
-import extra/tui { Run }
+import extra/tui { Run, Style }
 import ./app { App }
+import ./footer
+import ./forms
 import ./palette { ball_name, muted, strong }
 import ./pattern { digits }
-import ./schedule { Height, Refusal, max_height }
+import ./performance { Performance }
+import ./repertoire
+import ./schedule { Height, Refusal }
 import ./stage
 
 const key_help = [
@@ -13,19 +17,39 @@ const key_help = [
   ("0-9", "throw"),
   ("space", "play"),
   ("+-", "speed"),
+  ("p", "pattern"),
   ("q", "quit"),
 ]
 
 pub fn show(edit app: App) {
-  ui.column(height: :fill, padding: (1, 0), () => {
-    heading(app)
-    ui.canvas((edit frame) => stage.draw(edit frame, app.performance, app.time()))
-    ui.separator()
-    status(app)
-    ui.styled_text(key_help.flat_map(((key, action)) => {
-      [Run { text: key, style: strong }, Run { text: " {action}  ", style: muted }]
-    }))
+  // No pattern has a q in it, so that quits even while she's typing.
+  ui.intercept_keys(event => {
+    is_quit = event is :key(:char('q'), :plain)
+    if is_quit { ui.quit() }
+    is_quit
   })
+
+  ui.column(height: :fill, padding: (1, 0), () => {
+    if app.form is none { show_performance(edit app) } else { show_form(edit app) }
+  })
+}
+
+fn show_form(edit app: App) {
+  if edit app.form is some(:pattern(typed)) {
+    if forms.ask_for_pattern(edit typed) is some(pattern) { app.juggle(pattern) }
+  }
+
+  if ui.is_pressed(:escape) { app.form = none }
+}
+
+fn show_performance(edit app: App) {
+  heading(app)
+  ui.canvas((edit frame) => stage.draw(edit frame, app.performance, app.time()))
+  footer.show(
+    status(app),
+    if app.refused is none { palette.plain } else { palette.alarm },
+    key_help,
+  )
 
   handle_keys(edit app)
   if app.is_moving() and ui.every("tick", app.tick_length()) { app.tick() }
@@ -37,7 +61,7 @@ fn handle_keys(edit app: App) {
   if ui.is_pressed(:char(' ')) { app.toggle_playing() }
   if ui.is_pressed(:char('+')) or ui.is_pressed(:char('=')) { app.speed_up() }
   if ui.is_pressed(:char('-')) { app.slow_down() }
-  if ui.is_pressed(:char('q')) { ui.quit() }
+  if ui.is_pressed(:char('p')) { app.open(:pattern("")) }
 
   for height, digit in "0123456789".bytes {
     if ui.is_pressed(:char(Char(digit))) { app.throw(height) }
@@ -46,19 +70,28 @@ fn handle_keys(edit app: App) {
 
 fn heading(app: App) {
   ui.row(gap: 2, () => {
-    ui.label(digits(app.performance.pattern.throws), style: strong, width: :fill)
+    ui.styled_text(pattern_title(app.performance), wraps: false, width: :fill)
     ui.label(app.performance.schedule.ball_count().with_noun("ball", "balls"))
   })
 }
 
-fn status(app: App) {
-  if app.refused is some((height, refusal)) {
-    ui.label(explain_refusal(height, refusal), style: palette.alarm)
-  } else if app.is_playing {
-    ui.label("Playing at {app.beats_per_minute()} beats a minute.")
-  } else {
-    ui.label(describe_next_throw(app))
-  }
+// The pattern's digits, with the next one marked unless she has left the pattern.
+fn pattern_title(performance: Performance) -> List<Run> {
+  text = digits(performance.pattern.throws)
+  at = performance.beat % text.size
+  is_in_pattern = performance.throw_on(performance.beat).source is :pattern
+  [
+    Run { text: text[..at], style: strong },
+    Run { text: text[at..at + 1], style: Style { ..strong, reverse: is_in_pattern } },
+    Run { text: text[at + 1..], style: strong },
+    Run { text: " {repertoire.name_of(text)}", style: muted },
+  ]
+}
+
+fn status(app: App) -> Text {
+  if app.refused is some((height, refusal)) { return explain_refusal(height, refusal) }
+  if app.is_playing { return "Playing at {app.beats_per_minute()} beats a minute." }
+  describe_next_throw(app)
 }
 
 fn describe_next_throw(app: App) -> Text {

@@ -1,13 +1,19 @@
 // A Session runs the view with no terminal.
-import ./pattern { Pattern }
 
 const right = "\x1b[C"
 const left = "\x1b[D"
+const up = "\x1b[A"
+const down = "\x1b[B"
+const escape = "\x1b"
 
 type Toy { app: App, session: ui.Session }
 
+fn Toy.new() -> Toy { Toy { app: App.new(), session: ui.Session.new((80, 24)) } }
+
 fn juggling(text: Str) -> Toy {
-  Toy { app: App.new(Pattern.parse(text)), session: ui.Session.new((80, 24)) }
+  var toy = Toy.new()
+  _ = toy.press("{text}\r")
+  toy
 }
 
 fn Toy.screen(edit self) -> Text {
@@ -89,4 +95,39 @@ test "every ball can be seen in both pictures at every tick, forward and back" {
       toy.wait(1)
     }
   }
+}
+
+test "a pattern that collides is shown with its throws, and can't be entered" {
+  var toy = Toy.new()
+  screen = toy.press("543\r")
+  expect screen.contains("Collision: the 5 on beat 1, the 4 on beat 2 and the 3 on beat 3")
+  expect screen.contains("╳") and toy.app.form is not none
+
+  expect toy.press("\x7f\x7f34").contains("That works, with 4 balls.")
+  expect row(toy.press("\r"), "throw").starts_with("5 3 4 5 3 4")
+}
+
+test "only digits make a pattern" {
+  var toy = Toy.new()
+  expect toy.press("\r").contains("Type some digits.")
+  expect toy.press("b1\r").contains("“b” isn't a digit.")
+}
+
+test "the arrows go through the suggestions" {
+  var toy = Toy.new()
+  expect toy.press("{down}{down}").contains("Pattern  40")
+  expect toy.press("{up}{up}\r").starts_with(" 97531")
+}
+
+test "leaving the form goes back to the performance as it was" {
+  var toy = juggling("441")
+  before = toy.press("{right}5")
+  _ = toy.press("p53")
+  expect toy.press(escape) == before
+}
+
+test "q quits from any screen" {
+  var toy = Toy.new()
+  _ = toy.press(each("q", "3\rq"))
+  expect toy.session.has_quit()
 }

@@ -28,6 +28,8 @@ fn main() {
   :started(child) = exec.start(program, options) else panic("it didn't start")
   terminal = Exec.stream(child, :input) else panic("it has no terminal")
   var screen = tui.Pane.new(80, 24, 0)
+  wait_for(terminal, edit screen, "Type some digits")
+  terminal.add("531\r".bytes)
   wait_for(terminal, edit screen, "Beat 1: A")
   terminal.add("5".bytes)
   wait_for(terminal, edit screen, "Beat 2: B")

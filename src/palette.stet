@@ -18,6 +18,7 @@ pub fn ball_style(ball: Ball) -> Style { Style { color: :numbered(ball_colors[ba
 
 pub table source_style(source: Source) -> Style {
   :pattern  => plain
+  :bridge   => Style { color: :magenta, bold: true }
   :player   => Style { color: :yellow, bold: true, underline: true }
   :way_back => Style { color: :cyan, italic: true }
 }

@@ -1,10 +1,11 @@
 // A pattern as it's being juggled: the beat that it has reached, and the throws that were changed.
 import ./bridge
 import ./pattern { Pattern }
+import ./routine { Routine }
 import ./schedule { Ball, Height, Refusal, Schedule, after_throw, is_possible }
 
 // Who chose a throw. After one of the player's, the toy plans a way back into the pattern.
-pub type Source = pattern | player | way_back
+pub type Source = pattern | bridge | player | way_back
 
 pub data Throw { height: Height, source: Source }
 
@@ -21,6 +22,8 @@ pub type Performance {
   // The beat whose throw is next. It starts at 0, with the pattern already in the air.
   pub readonly beat: Size = 0,
   pub readonly schedule: Schedule,
+  // Which of the pattern's throws are bridges, if it's a routine.
+  bridge_positions: List<Int> = [],
   // The throws that aren't the pattern's, by beat. With them, rewinding needs no history.
   departures: Map<Int, Throw> = Map(),
 }
@@ -31,9 +34,19 @@ pub fn Performance.new(take pattern: Pattern) -> Performance {
   Performance { schedule: pattern.schedule_on(0), pattern }
 }
 
+pub fn Performance.of_routine(routine: Routine) -> Performance {
+  Performance {
+    ..Performance.new(routine.as_pattern()),
+    bridge_positions: routine.bridge_positions(),
+  }
+}
+
 // Returns the throw that was made on a beat, or that's planned for it.
 pub fn Performance.throw_on(self, beat: Int) -> Throw {
-  @departures.get(beat) else Throw { height: @pattern.height_on(beat), source: :pattern }
+  if @departures.get(beat) is some(departure) { return departure }
+
+  is_bridge = @bridge_positions.has(beat.floor_mod(@pattern.throws.size))
+  Throw { height: @pattern.height_on(beat), source: if is_bridge { :bridge } else { :pattern } }
 }
 
 pub fn Performance.step(edit self) {

@@ -102,6 +102,7 @@ fn describe_next_throw(app: App) -> Text {
 
   why = match next.source {
     :pattern => ""
+    :bridge => ", as part of a bridge"
     :player => ", as you chose"
     :way_back => ", to rejoin the pattern"
   }

@@ -1,0 +1,49 @@
+import ./pattern { digits }
+import ./performance { Performance }
+
+fn between(first: Str, second: Str) -> Routine? {
+  Routine.between(Pattern.parse(first), Pattern.parse(second))
+}
+
+test "a routine is each pattern a few times, with a bridge there and one back" {
+  routine = between("3", "51") else panic("both have 3 balls")
+  expect digits(routine.as_pattern().throws) == "33333333" + "4" + "51515151" + "2"
+  expect routine.bridge_positions() == [8, 17]
+
+  marked = Performance.of_routine(routine).flights(0, 36).filter(flight => flight.source is :bridge)
+  expect marked.map(flight => flight.beat) == [8, 17, 26, 35]
+}
+
+test "patterns that start alike need no bridge" {
+  expect between("441", "531")?.sections().size == 2
+}
+
+expect between("3", "4") is none
+
+test "any two short patterns have a routine just if their averages agree, and it can be juggled" {
+  var patterns = List<Pattern>()
+  for size in 1..=3 {
+    for number in 0..10.pow(size) {
+      patterns.push(Pattern.parse(number.zero_pad(size)) catch _ { continue })
+    }
+  }
+
+  for first in patterns {
+    for second in patterns {
+      found = Routine.between(first, second)
+      is_match = first.throws.sum() * second.throws.size == second.throws.sum() * first.throws.size
+      expect (found is not none) == is_match
+
+      routine = found else continue
+      var performance = Performance.of_routine(routine)
+      for section in routine.sections() {
+        if not section.is_bridge {
+          expected = Pattern.new(section.throws).schedule_on(0)
+          expect performance.schedule.waits.sorted() == expected.waits
+        }
+
+        for _ in 0..section.beats() { performance.step() }
+      }
+    }
+  }
+}

@@ -1,6 +1,7 @@
 // The state of the toy, and what the player can do to it.
 import ./pattern { Pattern }
 import ./performance { Performance }
+import ./routine { Routine }
 import ./schedule { Height, Refusal }
 
 // The picture moves in ticks, and the rules in whole beats.
@@ -12,17 +13,19 @@ const tempos = [40, 60, 90, 120, 160, 210, 280]
 type Tempo = Int where 0 <= it < tempos.size
 
 // A screen for typing, with what has been typed on it.
-pub type Form = pattern(Text)
+pub type Form = pattern(Text) | bridge(from: Text, to: Text)
 
 pub type App {
   // While a form is open, it hides the performance.
   pub form: Form? = none,
   pub readonly performance: Performance,
+  // The routine that's being performed, if it isn't a single pattern.
+  pub readonly routine: Routine? = none,
   pub readonly is_playing: Bool = false,
   // The height that she just tried, if it wasn't free.
   pub readonly refused: (Height, Refusal)? = none,
   // How many ticks the picture is behind the performance. After a rewind it's ahead.
-  lag: Int = 0,
+  pub readonly lag: Int = 0,
   tempo: Tempo = 3,
 }
 
@@ -42,8 +45,19 @@ pub fn App.juggle(edit self, take pattern: Pattern) {
   self = App { performance: Performance.new(pattern), tempo: @tempo }
 }
 
-// The moment that the picture shows, in ticks from beat 0.
-pub fn App.time(self) -> Int { @performance.beat * ticks_per_beat - @lag }
+pub fn App.perform(edit self, take routine: Routine) {
+  self = App {
+    performance: Performance.of_routine(routine),
+    routine,
+    is_playing: true,
+    tempo: @tempo,
+  }
+}
+
+// The pattern that she's likeliest to want a bridge from.
+pub fn App.latest_pattern(self) -> Pattern {
+  if @routine is some(routine) { routine.second } else { @performance.pattern }
+}
 
 pub fn App.is_moving(self) -> Bool { @is_playing or @lag != 0 }
 

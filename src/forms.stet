@@ -4,9 +4,11 @@ import extra/tui { Run }
 import ./collision
 import ./footer
 import ./palette { muted, strong }
-import ./pattern { Pattern, Problem }
+import ./pattern { Pattern, Problem, digits }
 import ./performance { Performance }
 import ./repertoire { Trick, tricks }
+import ./routine { Routine }
+import ./schedule { Height }
 import ./stage
 
 // Returns the pattern once she has entered one.
@@ -17,13 +19,66 @@ pub fn ask_for_pattern(edit typed: Text) -> Pattern? {
 
   keys = [("enter", "juggle"), ("↑↓", "suggestions"), ("esc", "back"), ("q", "quit")]
   pattern = Pattern.parse(typed) catch problem {
-    show_problem(problem, tricks, keys)
+    show_problem("", problem, tricks, keys)
     return none
   }
 
   preview(Performance.new(pattern))
   footer.show("That works, with {balls(pattern)}.", palette.good, keys)
   if is_entered { pattern } else { none }
+}
+
+// Returns the routine once she has entered two patterns that can be bridged.
+pub fn ask_for_bridge(edit from: Text, edit to: Text) -> Routine? {
+  ui.label("Find a bridge between two patterns", style: strong)
+  if field("From", edit from, tricks) { ui.focus("To") }
+  partners = partners_of(from)
+  is_entered = field("To", edit to, partners)
+  ui.autofocus("To")
+
+  keys = [
+    ("enter", "perform"),
+    ("tab", "switch"),
+    ("↑↓", "suggestions"),
+    ("esc", "back"),
+    ("q", "quit"),
+  ]
+  first = Pattern.parse(from) catch problem {
+    show_problem("From: ", problem, tricks, keys)
+    return none
+  }
+
+  second = Pattern.parse(to) catch problem {
+    show_problem("To: ", problem, partners, keys)
+    return none
+  }
+
+  routine = Routine.between(first, second) else {
+    list_suggestions(partners)
+    message = "No bridge: the first has {balls(first)}, and the second has {balls(second)}."
+    footer.show(message, palette.alarm, keys)
+    return none
+  }
+
+  // The preview is of the moment when the first pattern ends.
+  var performance = Performance.of_routine(routine)
+  for _ in 0..routine.sections()[0].beats() { performance.step() }
+
+  preview(performance)
+  message = "Bridge there: {bridge_text(routine.there)}. Bridge back: {bridge_text(routine.back)}."
+  footer.show(message, palette.good, keys)
+  if is_entered { routine } else { none }
+}
+
+// Returns the other well-known patterns with as many balls as this one.
+fn partners_of(typed: Str) -> List<Trick> {
+  pattern = Pattern.parse(typed) catch _ { return [] }
+  (ball_count, own_digits) = (pattern.ball_count(), digits(pattern.throws))
+  tricks.filter(trick => trick.balls == ball_count and trick.digits != own_digits)
+}
+
+fn bridge_text(throws: [Height]) -> Text {
+  if throws.is_empty() { "none needed" } else { digits(throws) }
 }
 
 // Returns true at Enter.
@@ -50,10 +105,10 @@ fn field(title: Str, edit typed: Text, suggestions: [Trick]) -> Bool {
 }
 
 fn preview(performance: Performance) {
-  ui.canvas((edit frame) => stage.draw(edit frame, performance, 0))
+  ui.canvas((edit frame) => stage.draw(edit frame, performance))
 }
 
-fn show_problem(problem: Problem, suggestions: [Trick], keys: [(Str, Str)]) {
+fn show_problem(prefix: Str, problem: Problem, suggestions: [Trick], keys: [(Str, Str)]) {
   match problem {
     :collides(throws, collisions) =>
       ui.canvas((edit frame) => collision.draw(edit frame, throws, collisions))
@@ -61,7 +116,7 @@ fn show_problem(problem: Problem, suggestions: [Trick], keys: [(Str, Str)]) {
   }
 
   style = if problem is :empty { palette.plain } else { palette.alarm }
-  footer.show(collision.explain(problem), style, keys)
+  footer.show(prefix + collision.explain(problem), style, keys)
 }
 
 fn list_suggestions(suggestions: [Trick]) {

@@ -17,6 +17,8 @@ pub fn Plot.new(columns: Size, rows: Size) -> Plot {
 
 // A cell has one style, so the last dot in it decides. A dot outside the plot is left out.
 pub fn Plot.add_dot(edit self, point: Point, style: Style) {
+  if @cells.is_empty() { return }
+
   across = (point.x * 2.0).floor().to_int(0, @columns * 2 - 1) else return
   down = (point.y * 4.0).floor().to_int(0, @rows * 4 - 1) else return
   edit cell = @cells[down / 4 * @columns + across / 2]
@@ -27,7 +29,7 @@ pub fn Plot.add_dot(edit self, point: Point, style: Style) {
 // Add balls after the dots. One that would hide another goes in the nearest free cell of its row,
 // so that they can always be counted.
 pub fn Plot.add_ball(edit self, point: Point, style: Style) {
-  if @rows == 0 or @columns == 0 { return }
+  if @cells.is_empty() { return }
 
   column = point.x.floor().to_int_clamped(0, @columns - 1)
   row_start = point.y.floor().to_int_clamped(0, @rows - 1) * @columns

@@ -18,3 +18,10 @@ test "balls in the same place are drawn side by side" {
   for _ in 0..3 { plot.add_ball(Point { x: 2.5, y: 0.5 }, Style {}) }
   expect text_of(plot) == " ●●●"
 }
+
+test "a plot on a terminal that has no room for it stays empty" {
+  var plot = Plot.new(each(0, 3), 0)
+  plot.add_dot(Point { x: 0.0, y: 0.0 }, Style {})
+  plot.add_ball(Point { x: 0.0, y: 0.0 }, Style {})
+  expect text_of(plot) == ""
+}

@@ -15,8 +15,9 @@ const titles_width = 6
 // A narrower stage leaves out the juggler, to keep room for the strip.
 const min_columns_for_juggler = 66
 
-// `time` is in ticks, and is within a beat of the performance.
-pub fn draw(edit frame: Frame, performance: Performance, time: Int) {
+// Draws the moment `lag` ticks before the performance's next throw, which is a beat at most.
+pub fn draw(edit frame: Frame, performance: Performance, lag: Int = 0) {
+  time = performance.beat * ticks_per_beat - lag
   has_juggler = frame.columns >= min_columns_for_juggler
   if has_juggler {
     var plot = Plot.new(juggler.width, frame.rows)

@@ -1,13 +1,11 @@
 // What the screen shows, and what each key does.
 import extra/term_ui as ui
-import extra/tui { Run, Style }
 import ./app { App }
 import ./footer
 import ./forms
-import ./palette { ball_name, muted, strong }
+import ./heading
+import ./palette { ball_name }
 import ./pattern { digits }
-import ./performance { Performance }
-import ./repertoire
 import ./schedule { Height, Refusal }
 import ./stage
 
@@ -18,6 +16,7 @@ const key_help = [
   ("space", "play"),
   ("+-", "speed"),
   ("p", "pattern"),
+  ("b", "bridge"),
   ("q", "quit"),
 ]
 
@@ -39,12 +38,16 @@ fn show_form(edit app: App) {
     if forms.ask_for_pattern(edit typed) is some(pattern) { app.juggle(pattern) }
   }
 
+  if edit app.form is some(:bridge(from, to)) {
+    if forms.ask_for_bridge(edit from, edit to) is some(routine) { app.perform(routine) }
+  }
+
   if ui.is_pressed(:escape) { app.form = none }
 }
 
 fn show_performance(edit app: App) {
-  heading(app)
-  ui.canvas((edit frame) => stage.draw(edit frame, app.performance, app.time()))
+  heading.show(app.performance, app.routine)
+  ui.canvas((edit frame) => stage.draw(edit frame, app.performance, app.lag))
   footer.show(
     status(app),
     if app.refused is none { palette.plain } else { palette.alarm },
@@ -62,30 +65,11 @@ fn handle_keys(edit app: App) {
   if ui.is_pressed(:char('+')) or ui.is_pressed(:char('=')) { app.speed_up() }
   if ui.is_pressed(:char('-')) { app.slow_down() }
   if ui.is_pressed(:char('p')) { app.open(:pattern("")) }
+  if ui.is_pressed(:char('b')) { app.open(:bridge(digits(app.latest_pattern().throws), "")) }
 
   for height, digit in "0123456789".bytes {
     if ui.is_pressed(:char(Char(digit))) { app.throw(height) }
   }
-}
-
-fn heading(app: App) {
-  ui.row(gap: 2, () => {
-    ui.styled_text(pattern_title(app.performance), wraps: false, width: :fill)
-    ui.label(app.performance.schedule.ball_count().with_noun("ball", "balls"))
-  })
-}
-
-// The pattern's digits, with the next one marked unless she has left the pattern.
-fn pattern_title(performance: Performance) -> List<Run> {
-  text = digits(performance.pattern.throws)
-  at = performance.beat % text.size
-  is_in_pattern = performance.throw_on(performance.beat).source is :pattern
-  [
-    Run { text: text[..at], style: strong },
-    Run { text: text[at..at + 1], style: Style { ..strong, reverse: is_in_pattern } },
-    Run { text: text[at + 1..], style: strong },
-    Run { text: " {repertoire.name_of(text)}", style: muted },
-  ]
 }
 
 fn status(app: App) -> Text {

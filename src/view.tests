@@ -1,4 +1,5 @@
 // A Session runs the view with no terminal.
+import extra/tui
 
 const right = "\x1b[C"
 const left = "\x1b[D"
@@ -16,8 +17,15 @@ fn juggling(text: Str) -> Toy {
   toy
 }
 
-fn Toy.screen(edit self) -> Text {
-  @session.render((edit provider) => with ui.View = edit provider { show(edit @app) }).text()
+fn Toy.frame(edit self) -> tui.Frame {
+  @session.render((edit provider) => with ui.View = edit provider { show(edit @app) })
+}
+
+fn Toy.screen(edit self) -> Text { @frame().text() }
+
+// The part of the heading that's marked as current.
+fn Toy.marked(edit self) -> Text {
+  @frame().runs()[0].filter(run => run.style.reverse).map(run => run.text).join("")
 }
 
 fn Toy.wait(edit self, ticks: Int) {
@@ -130,4 +138,88 @@ test "q quits from any screen" {
   var toy = Toy.new()
   _ = toy.press(each("q", "3\rq"))
   expect toy.session.has_quit()
+}
+
+test "the heading marks the next throw, unless she has left the pattern" {
+  var toy = juggling("531")
+  _ = toy.press(right)
+  expect toy.marked() == "3"
+  _ = toy.press("9")
+  expect toy.marked() == ""
+}
+
+test "a bridge is shown as she types, and Enter performs the whole routine" {
+  var toy = juggling("3")
+  preview = toy.press("b51")
+  expect preview.contains("Bridge there: 4. Bridge back: 2.")
+  expect row(preview, "throw") == "3 3 3 4 5 1 5 1 5 1 5 1 2"
+  expect toy.press("\r").starts_with(" 3 ×8 → bridge 4 → 51 ×4 → bridge 2")
+
+  var marks = List<Text>()
+  for _ in 0..18 {
+    marks.push(toy.marked())
+    toy.wait(12)
+  }
+
+  marks.dedup()
+  expect marks == ["3 ×8", "bridge 4", "51 ×4", "bridge 2", "3 ×8"]
+}
+
+test "no bridge is offered between different numbers of balls" {
+  var toy = juggling("3")
+  screen = toy.press("b4\r")
+  expect screen.contains("No bridge: the first has 3 balls, and the second has 4 balls.")
+  expect screen.contains("51 shower") and not screen.contains("71 shower")
+  expect toy.app.routine is none
+}
+
+test "both ends of a bridge can be typed, and a collision says which it's in" {
+  var toy = juggling("3")
+  expect toy.press("b43").contains("To: Collision")
+  expect toy.press("\x7f\t4").contains("From: Collision")
+  expect toy.press("\x7f\x7f71\r").contains("Bridge there: 23. Bridge back: 56.")
+  expect toy.press("\r").starts_with(" 71 ×4 → bridge 23 → 4 ×8 → bridge 56")
+}
+
+test "a new pattern ends the routine" {
+  var toy = juggling("3")
+  _ = toy.press("b441\r")
+  expect toy.press("p4\r").starts_with(" 4 fountain") and not toy.app.is_playing
+}
+
+type Extent = Int where 0 <= it <= 100
+
+const all_keys = [
+  "0",
+  "1",
+  "2",
+  "3",
+  "4",
+  "5",
+  "7",
+  "9",
+  "51",
+  "\r",
+  "\t",
+  "\x7f",
+  " ",
+  "p",
+  "b",
+  "+",
+  "é",
+  right,
+  left,
+  up,
+  down,
+  escape,
+]
+
+test "no keys break the screen at any size" (columns: Extent, rows: Extent, choices: [u8; 24]) {
+  var toy = Toy.new()
+  toy.session.resize((columns, rows / 3))
+  for choice in choices {
+    toy.session.send_keys(all_keys[choice % all_keys.size])
+    toy.wait(1)
+    expect toy.app.performance.schedule.ball_count() == toy.app.latest_pattern().ball_count()
+  }
 }

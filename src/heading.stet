@@ -10,6 +10,9 @@ import ./routine { Routine }
 // In a routine, a longer pattern is cut short, to keep the bridges in sight.
 const max_section_width = 14
 
+// A pattern by itself is shown this many digits at a time.
+const page_size = 50
+
 pub fn show(performance: Performance, routine: Routine?) {
   // There's no mark while she has left the pattern.
   position = match performance.throw_on(performance.beat).source {
@@ -20,7 +23,7 @@ pub fn show(performance: Performance, routine: Routine?) {
   title = if routine is some(current) {
     routine_title(current, position)
   } else {
-    pattern_title(digits(performance.pattern.throws), position)
+    pattern_title(performance, is_marked: position is not none)
   }
 
   ui.row(gap: 2, () => {
@@ -29,14 +32,17 @@ pub fn show(performance: Performance, routine: Routine?) {
   })
 }
 
-fn pattern_title(text: Str, position: Int?) -> List<Run> {
-  name = Run { text: " {repertoire.name_of(text)}", style: muted }
-  at = position else return [Run { text, style: strong }, name]
+fn pattern_title(performance: Performance, is_marked: Bool) -> List<Run> {
+  text = digits(performance.pattern.throws)
+  at = performance.beat % text.size
+  start = at - at % page_size
+  end = min(start + page_size, text.size)
   [
-    Run { text: text[..at], style: strong },
-    Run { text: text[at..at + 1], style: Style { ..strong, reverse: true } },
-    Run { text: text[at + 1..], style: strong },
-    name,
+    Run { text: if start > 0 { "…" } else { "" }, style: muted },
+    Run { text: text[start..at], style: strong },
+    Run { text: text[at..at + 1], style: Style { ..strong, reverse: is_marked } },
+    Run { text: text[at + 1..end], style: strong },
+    Run { text: if end < text.size { "…" } else { " {repertoire.name_of(text)}" }, style: muted },
   ]
 }
 

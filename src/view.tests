@@ -148,6 +148,11 @@ test "the heading marks the next throw, unless she has left the pattern" {
   expect toy.marked() == ""
 }
 
+test "the heading follows a pattern that's too long for it" {
+  var toy = juggling("{"3".repeat(100)}531")
+  expect toy.press(right.repeat(100)).starts_with(" …531 ") and toy.marked() == "5"
+}
+
 test "a bridge is shown as she types, and Enter performs the whole routine" {
   var toy = juggling("3")
   preview = toy.press("b51")
@@ -215,7 +220,7 @@ const all_keys = [
 ]
 
 test "no keys break the screen at any size" (columns: Extent, rows: Extent, choices: [u8; 24]) {
-  var toy = Toy.new()
+  var toy = if each(true, false) { Toy.new() } else { juggling("531") }
   toy.session.resize((columns, rows / 3))
   for choice in choices {
     toy.session.send_keys(all_keys[choice % all_keys.size])

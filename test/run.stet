@@ -1,6 +1,4 @@
 // Types into the built program, PROGRAM, on a terminal of its own, and checks what it draws.
-//
-// Keep this to starting, a key or two and quitting. Test whole screens with a ui.Session.
 import exec
 import net
 import settings
@@ -33,6 +31,14 @@ fn main() {
   wait_for(terminal, edit screen, "Beat 1: A")
   terminal.add("5".bytes)
   wait_for(terminal, edit screen, "Beat 2: B")
+
+  // Patterns have no limit on their length, so this pastes a very long one, and bridges from it.
+  terminal.add("p".bytes)
+  wait_for(terminal, edit screen, "Type some digits")
+  terminal.add("\x1b[200~{"441".repeat(33_000)}\x1b[201~".bytes)
+  wait_for(terminal, edit screen, "That works, with 3 balls")
+  terminal.add("\rb51\r".bytes)
+  wait_for(terminal, edit screen, "bridge 4 → 51 ×4 → bridge 2")
   terminal.add("q".bytes)
 
   // Read to the end, since it can't end while the terminal's buffer is full.

@@ -7,7 +7,6 @@ proof fn late_balls_stay(waits: [Int], throws: [Int], goal: [Int]) {
 
   if throws.first() is some(first) {
     late_balls_stay(after_throw(waits, first), throws[1..], goal)
-    prove every at, wait in waits { wait == 0 or after_throw(waits, first)[at] == wait - 1 }
   }
 }
 
@@ -29,11 +28,11 @@ proof fn some_throw_helps(waits: [Int], goal: [Int], beats: Int) {
     is_possible(waits, height) and (height < beats or goal.has(height - beats))
   }
 
-  if not waits.has(0) {
-    prove is_possible(waits, 0)
-  } else if every height in 1..10 {
+  spec none_helps = every height in 1..10 {
     waits.has(height) or not (height < beats or goal.has(height - beats))
-  } {
+  }
+
+  if waits.has(0) and none_helps {
     pigeonhole(goal, wait => if wait + beats <= 9 { wait + beats } else { wait + beats - 9 }, waits)
   }
 }

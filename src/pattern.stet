@@ -114,7 +114,6 @@ pub fn Pattern.schedule_on(self, beat: Int) -> Schedule {
   var waits = List<Wait>()
   for wait in 0..max_height {
     invariant every each in waits { each < wait }
-    invariant every each in 0..wait { waits.has(each) == is_booked(@throws, beat, beat + each) }
 
     if @has_booked(beat, beat + wait) { waits.push(wait) }
   }

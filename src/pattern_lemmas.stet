@@ -8,12 +8,9 @@ proof fn throw_is_possible(waits: [Int], throws: [Int], beat: Int) {
 
   every_beat_is_landed_on(throws, beat)
   spec height = landing(throws, beat) - beat
-  prove waits.has(0) == is_booked(throws, beat, beat)
   prove every earlier in beat - 9..beat { landing(throws, earlier) != beat + height } by {
     no_two_land_together(throws, earlier, beat)
   }
-
-  prove not waits.has(height)
 }
 
 proof fn throw_leads_on(waits: [Int], next: [Int], throws: [Int], beat: Int) {
@@ -23,12 +20,7 @@ proof fn throw_leads_on(waits: [Int], next: [Int], throws: [Int], beat: Int) {
   claim same_beats(after_throw(waits, landing(throws, beat) - beat), next)
 
   spec height = landing(throws, beat) - beat
-  prove every wait in 0..9 {
-    is_booked(throws, beat + 1, beat + 1 + wait)
-      == (height == wait + 1 or is_booked(throws, beat, beat + 1 + wait))
-  }
 
-  prove not is_booked(throws, beat, beat + 9)
   prove every wait in 0..9 {
     next.has(wait) == (height == wait + 1 or waits.has(wait + 1))
   }
@@ -48,8 +40,6 @@ proof fn every_beat_is_landed_on(throws: [Int], beat: Int) {
   prove every a in 0..size, b in 0..size {
     if a != b { landing_in_round(throws, a) != landing_in_round(throws, b) }
   } by {
-    rounds_repeat(throws, a, -landing(throws, a).floor_div(size))
-    rounds_repeat(throws, b, -landing(throws, b).floor_div(size))
     no_two_land_together(
       throws,
       a - landing(throws, a).floor_div(size) * size,
@@ -71,7 +61,6 @@ proof fn no_two_land_together(throws: [Int], a: Int, b: Int) {
   spec rounds = -min(a, b).floor_div(throws.size)
   rounds_repeat(throws, a, rounds)
   rounds_repeat(throws, b, rounds)
-  prove 0 <= min(a, b) + rounds * throws.size < throws.size
 }
 
 proof fn rounds_repeat(throws: [Int], beat: Int, rounds: Int) {

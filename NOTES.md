@@ -19,3 +19,21 @@
 5. Rewinding puts every ball back where it was.
 6. I'm offered a bridge exactly when both patterns have the same number of balls. It really leads
    from one into the other, and no bridge is shorter.
+
+## Other rules that a player would notice
+- A pattern starts already in the air, as if it had always been going. Beat 1 is as far as she can
+  rewind.
+- A pattern may be of any length, and spaces in it are ignored. `0` is a pattern with no balls.
+- A 0 is a beat with an empty hand. It's the only throw then, and a ball that would land on a
+  pattern's 0 counts as a collision.
+- Digits that collide are drawn, but can't be juggled. The words and the picture start from the
+  earliest collision.
+- Rewinding keeps the later throws, and so does throwing the height that was already planned.
+- Stepping, rewinding, throwing or opening a form pauses the playing. A new pattern starts paused, and
+  a new routine starts playing.
+- A routine repeats each pattern at least twice, and for at least 8 beats.
+- Where several bridges are shortest, each throw is the lowest that goes straight to a beat that the
+  next pattern needs, or if there's none, the lowest that's free.
+- Esc on the first screen leads to the three-ball cascade.
+- The juggler is left out on a terminal that's narrower than 68 columns.
+- Nothing is saved between runs.

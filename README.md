@@ -34,7 +34,7 @@ Tab moves between fields, and Esc goes back.
 - Your throw is accepted exactly when it's possible, and a refused one leaves the juggling as it was.
 - Taking back a throw, given its height, puts every ball where it was. Remembering the heights is
   only tested.
-- Two patterns have a bridge exactly when they have the same number of balls. Its throws lead from
+- A bridge is found exactly when two patterns have the same number of balls. Its throws lead from
   the end of one into the start of the other, and no shorter bridge does.
 
 ## What's checked as it runs

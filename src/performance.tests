@@ -1,6 +1,5 @@
+import ./helpers { Choice, Move, performing, samples }
 import ./pattern { digits }
-
-fn performing(text: Str) -> Performance { Performance.new(Pattern.parse(text)) }
 
 fn next_throws(performance: Performance, count: Size) -> Text {
   digits(performance.flights(0, count).map(flight => flight.height))
@@ -28,11 +27,6 @@ test "rewinding keeps the later throws, until one is changed" {
   performance.throw(2)
   expect next_throws(performance, 3) == "333"
 }
-
-type Move = step | rewind | throw(Height)
-type Choice = Int where 0 <= it < 10
-
-const samples = ["0", "1", "3", "51", "504", "97531", "900", "9", "88441", "123456789"]
 
 // The model keeps the beat on which each ball lands, for every beat so far.
 test "any moves agree with a plain history of landings" (choice: Choice, moves: List<Move>) {

@@ -1,0 +1,46 @@
+// What several modules' tests share: performances to try, and a way to read a picture.
+import extra/tui { Frame, Style }
+import ./pattern { Pattern }
+import ./performance { Performance }
+import ./schedule { Height }
+
+pub type Move = step | rewind | throw(Height)
+pub type Choice = Int where 0 <= it < 10
+
+pub const samples = ["0", "1", "3", "51", "504", "97531", "900", "9", "88441", "123456789"]
+
+pub fn performing(text: Str) -> Performance { Performance.new(Pattern.parse(text)) }
+
+// Moves that aren't allowed are left out.
+pub fn after_moves(choice: Choice, moves: [Move]) -> Performance {
+  var performance = performing(samples[choice])
+  for move in moves {
+    match move {
+      :step => performance.step()
+      :rewind => if performance.beat > 0 { performance.rewind() }
+      :throw(height) => _ = performance.throw(height) catch _ {}
+    }
+  }
+
+  performance
+}
+
+pub data Cell { column: Int, row: Int, char: Char, style: Style }
+
+pub fn Cell.has_dots(self) -> Bool { 0x2800 <= Int(@char) <= 0x28ff }
+
+// Returns the cells that aren't blank, in reading order.
+pub fn cells_of(frame: Frame) -> List<Cell> {
+  var cells = List<Cell>()
+  for row, runs in frame.runs() {
+    var column = 0
+    for run in runs {
+      for char in run.text.chars {
+        if char != ' ' { cells.push(Cell { column, row, char, style: run.style }) }
+        column += 1
+      }
+    }
+  }
+
+  cells
+}

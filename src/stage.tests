@@ -1,0 +1,139 @@
+// These tests read the picture as a player does, by what's above and below each beat's number.
+import ./helpers { Cell, Choice, Move, after_moves, cells_of, performing }
+import ./schedule { Ball }
+
+// The strip's rows are the last four.
+const rows = 20
+const lands_row = 16
+const free_row = 17
+const throw_row = 18
+const beat_row = 19
+
+// From the narrowest stage that has room for a 9.
+type Columns = Int where 35 <= it <= 160
+
+// The cells from column `left` on, which is past the juggler and the strip's titles.
+type Timeline { left: Int, cells: List<Cell> }
+
+fn timeline_of(performance: Performance, columns: Int, lag: Int = 0) -> Timeline {
+  var frame = Frame.new((columns, rows))
+  draw(edit frame, performance, lag)
+  left = frame.text().lines()[lands_row].cut_text("lands").0.char_count() + "lands ".size
+  Timeline { left, cells: cells_of(frame).filter(cell => cell.column >= left) }
+}
+
+fn Timeline.row(self, row: Int) -> List<Cell> { @cells.filter(cell => cell.row == row) }
+
+fn Timeline.at(self, column: Int, row: Int) -> Cell {
+  @cells.first_where(cell => cell.column == column and cell.row == row)
+    else panic("column {column} of row {row} is blank")
+}
+
+// Returns each beat that's numbered, counting from 0, with the column of its number's middle.
+fn Timeline.beat_columns(self) -> Map<Int, Int> {
+  var columns = Map<Int, Int>(), number = ""
+  cells = @row(beat_row)
+  for at, cell in cells {
+    number.push_char(cell.char)
+    if cells.get(at + 1)?.column == cell.column + 1 { continue }
+
+    beat = (number.to_int() else panic("{number} isn't a number")) - 1
+    columns[beat] = cell.column - (number.size - 1) / 2
+    number.clear()
+  }
+
+  columns
+}
+
+fn may_throw(performance: Performance, height: schedule.Height) -> Bool {
+  var tried = copy performance
+  tried.throw(height) catch _ { return false }
+  true
+}
+
+// The ball that was thrown on an earlier beat, or that has booked a later one.
+fn ball_on(performance: Performance, beat: Int) -> Ball? {
+  var then = copy performance
+  while then.beat > beat { then.rewind() }
+  then.schedule.waits.find_where(wait => then.beat + wait == beat)
+}
+
+// Few enough that every beat in sight has room for its number.
+type Moves = List<Move> where it.size <= 40
+
+test "each free height is under the beat where it would land" (
+  choice: Choice,
+  moves: Moves,
+  columns: Columns,
+) {
+  performance = after_moves(choice, moves)
+  timeline = timeline_of(performance, columns)
+  beat_columns = timeline.beat_columns()
+
+  var expected = List<(Int, Text)>()
+  for height in 0..=9 {
+    column = beat_columns[performance.beat + height]
+    if may_throw(performance, height) {
+      expected.push((column, "{height}"))
+    } else if height > 0 and ball_on(performance, performance.beat) is not none {
+      expected.push((column, "×"))
+    }
+  }
+
+  expect timeline.row(free_row).map(cell => (cell.column, "{cell.char}")) == expected
+}
+
+type Lag = Int where -ticks_per_beat <= it <= ticks_per_beat
+
+test "each beat has its ball and its throw above it, even as the strip scrolls" (
+  choice: Choice,
+  moves: Moves,
+  columns: Columns,
+  lag: Lag,
+) {
+  performance = after_moves(choice, moves)
+  timeline = timeline_of(performance, columns, lag)
+  beat_columns = timeline.beat_columns()
+  expect beat_columns.has(performance.beat + 1) and beat_columns.all((beat, _) => beat >= 0)
+
+  for beat, column in beat_columns {
+    planned = performance.throw_on(beat)
+    thrown = timeline.at(column, throw_row)
+    expect "{thrown.char}" == "{planned.height}"
+    expect thrown.style.color == palette.source_style(planned.source).color
+
+    // A ball's letter is wider than a number, so the edge may have cut it.
+    if column == timeline.left or column == columns - 1 { continue }
+
+    landing = timeline.at(column, lands_row)
+    if ball_on(performance, beat) is some(ball) {
+      expect landing.char == "ABCDEFGHI".char_list()[ball]
+      expect landing.style.color == palette.ball_style(ball).color
+      expect landing.style.reverse == (beat >= performance.beat)
+    } else {
+      expect landing.char == '·'
+    }
+  }
+}
+
+test "the line of the present is at the next throw, and the beats slide past it" {
+  var performance = performing("531")
+  for _ in 0..5 { performance.step() }
+
+  for (lag, beat) in [(ticks_per_beat, 4), (0, 5), (-ticks_per_beat, 6)] {
+    timeline = timeline_of(performance, 78, lag)
+    expect timeline.row(0).map(cell => (cell.column, cell.char))
+      == [(timeline.beat_columns()[beat], '┊')]
+  }
+}
+
+test "numbers that are too wide for every beat are thinned out, and stay in their columns" {
+  var performance = performing("531")
+  for _ in 0..1000 { performance.step() }
+
+  timeline = timeline_of(performance, 40)
+  expect timeline.beat_columns().keys() == [1001, 1003, 1005, 1007, 1009]
+  for beat, column in timeline.beat_columns() {
+    expect timeline.at(column, throw_row).char == "531".char_list()[beat % 3]
+  }
+}

@@ -137,3 +137,50 @@ test "numbers that are too wide for every beat are thinned out, and stay in thei
     expect timeline.at(column, throw_row).char == "531".char_list()[beat % 3]
   }
 }
+
+test "each ball's arc comes down on its letter, in its color" (
+  choice: Choice,
+  moves: Moves,
+  columns: Columns,
+) {
+  performance = after_moves(choice, moves)
+  timeline = timeline_of(performance, columns)
+  beat_columns = timeline.beat_columns()
+
+  for ball, wait in performance.schedule.waits {
+    column = beat_columns[performance.beat + wait]
+    style = palette.ball_style(ball)
+    end = timeline.at(column, lands_row - 1)
+    expect end.style == style and if wait == 0 { end.char == '●' } else { end.has_dots() }
+
+    arc = timeline.cells.filter(cell => cell.has_dots() and cell.style == style)
+    expect arc.all(cell => cell.column <= column)
+  }
+}
+
+test "a ball stays on the line of the present, and rises and falls with its arc" {
+  var performance = performing("900000000")
+  var heights = List<Int>()
+  for _ in 0..9 {
+    performance.step()
+    timeline = timeline_of(performance, 78)
+    [ball] = timeline.cells.filter(cell => cell.char == '●') else panic("there isn't one ball")
+    expect ball.column == timeline.beat_columns()[performance.beat]
+    heights.push(lands_row - ball.row)
+  }
+
+  // A parabola that's 16 rows high, seen at each ninth of its width.
+  expect heights == [7, 11, 15, 16, 16, 15, 11, 7, 1]
+}
+
+test "the arc of a throw that has landed stays behind, faded" {
+  var performance = performing("1")
+  for _ in 0..2 { performance.step() }
+
+  timeline = timeline_of(performance, 160)
+  beat_columns = timeline.beat_columns()
+  faded = timeline.cells.filter(cell => cell.has_dots() and cell.style.dim)
+  expect faded.all(cell => cell.style.color == palette.ball_style(0).color)
+  expect faded.any(cell => beat_columns[0] < cell.column < beat_columns[1])
+  expect faded.all(cell => cell.column <= beat_columns[1])
+}

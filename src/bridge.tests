@@ -1,3 +1,4 @@
+import ./helpers { next_states }
 import ./pattern { Pattern, digits }
 import ./schedule { Wait }
 
@@ -14,18 +15,6 @@ test "the bridges that jugglers know" {
 expect between("3", "531") == ""
 expect between("0", "0") == ""
 expect between("3", "4") is none
-
-// In this model, bit n of a state is set if a ball lands n beats from now.
-fn next_states(state: Int) -> List<Int> {
-  if state % 2 == 0 { return [state / 2] }
-
-  var states = List<Int>()
-  for height in 1..=9 {
-    if (state & (1 << height)) == 0 { states.push((state | (1 << height)) / 2) }
-  }
-
-  states
-}
 
 fn distances_from(start: Int) -> Map<Int, Int> {
   var distances = Map.of_pairs([(start, 0)]), queue = Deque<Int>()

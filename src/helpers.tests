@@ -1,4 +1,5 @@
-// What several modules' tests share: performances to try, and a way to read a picture.
+// What several modules' tests share: performances to try, a plain model of juggling, and a way to
+// read a picture.
 import extra/tui { Frame, Style }
 import ./pattern { Pattern }
 import ./performance { Performance }
@@ -23,6 +24,18 @@ pub fn after_moves(choice: Choice, moves: [Move]) -> Performance {
   }
 
   performance
+}
+
+// In this model, bit n of a state is set if a ball lands n beats from now.
+pub fn next_states(state: Int) -> List<Int> {
+  if state % 2 == 0 { return [state / 2] }
+
+  var states = List<Int>()
+  for height in 1..=9 {
+    if (state & (1 << height)) == 0 { states.push((state | (1 << height)) / 2) }
+  }
+
+  states
 }
 
 pub data Cell { column: Int, row: Int, char: Char, style: Style }

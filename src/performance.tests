@@ -1,4 +1,4 @@
-import ./helpers { Choice, Move, performing, samples }
+import ./helpers { Choice, Move, after_moves, next_states, performing, samples }
 import ./pattern { digits }
 
 fn next_throws(performance: Performance, count: Size) -> Text {
@@ -67,4 +67,70 @@ test "any moves agree with a plain history of landings" (choice: Choice, moves: 
     // Whatever is planned can be juggled, and ends in the pattern.
     expect performance.flights(9, moves.size + 20).last()?.source == :pattern
   }
+}
+
+// The model's state of a pattern that has been juggled without a change.
+fn state_on(throws: [Height], beat: Int) -> Int {
+  var state = 0
+  for earlier in beat - 9..beat {
+    wait = earlier + throws[earlier.floor_mod(throws.size)] - beat
+    if wait >= 0 { state |= 1 << wait }
+  }
+
+  state
+}
+
+// Tries every throw on every beat, until some way has rejoined the pattern.
+fn fewest_throws_back(performance: Performance) -> Int {
+  var states = Set.of([performance.schedule.waits.sum(wait => 1 << wait)]), count = 0
+  while not states.has(state_on(performance.pattern.throws, performance.beat + count)) {
+    states = Set.of(states.keys().flat_map(state => next_states(state)))
+    count += 1
+  }
+
+  count
+}
+
+// Checks the plan after each throw that she could change now, and returns the ways' lengths.
+fn check_ways_back(performance: Performance) -> List<Int> {
+  var lengths = List<Int>()
+  for height in 0..=9 {
+    if height == performance.throw_on(performance.beat).height { continue }
+
+    var changed = copy performance
+    changed.throw(height) catch _ { continue }
+    fewest = fewest_throws_back(changed)
+    for at, flight in changed.flights(0, 30) {
+      expect flight.source == if at < fewest { :way_back } else { :pattern }
+      if at >= fewest {
+        expect flight.height == changed.pattern.height_on(flight.beat)
+      }
+    }
+
+    lengths.push(fewest)
+  }
+
+  lengths
+}
+
+test "the way back is as short as a search finds, after any moves" (
+  choice: Choice,
+  moves: List<Move>,
+) {
+  _ = check_ways_back(after_moves(choice, moves))
+}
+
+test "the way back is as short as a search finds, at every length that it can have" {
+  var lengths = Set<Int>()
+  for choice in 0..samples.size {
+    for first in 0..=9 {
+      // Undoing a change is the only way to need no throws at all.
+      lengths.extend(check_ways_back(after_moves(choice, [:throw(first), :rewind])))
+      for second in 0..=9 {
+        lengths.extend(check_ways_back(after_moves(choice, [:throw(first), :throw(second)])))
+      }
+    }
+  }
+
+  expect lengths.keys().sorted() == [0, 1, 2, 3, 4, 5, 6, 7, 8, 9]
 }

@@ -47,3 +47,31 @@ test "any two short patterns have a routine just if their averages agree, and it
     }
   }
 }
+
+fn rounds_of(pattern: Str) -> List<Int> {
+  routine = between(pattern, pattern) else panic("a pattern leads into itself")
+  routine.sections().map(section => section.rounds)
+}
+
+test rounds_of {
+  "3"         => [8, 8]
+  "51"        => [4, 4]
+  "531"       => [3, 3]
+  "4413"      => [2, 2]
+  "4413531"   => [2, 2]
+  "44135313"  => [2, 2]
+  "123456789" => [2, 2]
+}
+
+test "a long pattern is performed twice, and the bridges are marked where they fall" {
+  routine = between("44135313", "51") else panic("both have 3 balls")
+  expect digits(routine.as_pattern().throws) == "44135313" + "44135313" + "4" + "51515151" + "2"
+  expect routine.bridge_positions() == [16, 25]
+}
+
+test "every throw of a longer bridge is marked" {
+  routine = between("5", "91") else panic("both have 5 balls")
+  throws = routine.as_pattern().throws
+  expect digits(routine.bridge_positions().map(at => throws[at])) == "678" + "450"
+  expect routine.bridge_positions() == [8, 9, 10, 19, 20, 21]
+}

@@ -1,4 +1,5 @@
-// Why a bridge exists exactly when the balls that land after it already fit the goal.
+// Why a bridge exists exactly when the balls that land after it already fit the goal, and what
+// else follows when throws lead from one schedule to another.
 part of bridge
 
 proof fn late_balls_stay(waits: [Int], throws: [Int], goal: [Int]) {
@@ -34,5 +35,54 @@ proof fn some_throw_helps(waits: [Int], goal: [Int], beats: Int) {
 
   if waits.has(0) and none_helps {
     pigeonhole(goal, wait => if wait + beats <= 9 { wait + beats } else { wait + beats - 9 }, waits)
+  }
+}
+
+// One run of throws can follow another.
+pub proof fn leads_on(waits: [Int], throws: [Int], middle: [Int], more: [Int], goal: [Int]) {
+  require leads(waits, throws, middle), leads(middle, more, goal)
+  claim leads(waits, throws + more, goal)
+
+  if throws.first() is some(first) {
+    leads_on(after_throw(waits, first), throws[1..], middle, more, goal)
+    prove (throws + more)[1..] == throws[1..] + more
+  } else {
+    only_beats_matter(middle, waits, more, goal)
+  }
+}
+
+proof fn only_beats_matter(waits: [Int], other: [Int], throws: [Int], goal: [Int]) {
+  require leads(waits, throws, goal), same_beats(waits, other)
+  claim leads(other, throws, goal)
+
+  if throws.first() is some(first) {
+    only_beats_matter(after_throw(waits, first), after_throw(other, first), throws[1..], goal)
+  }
+}
+
+// A throw lands clear of the balls that were in the air at the start. If it lands after the end,
+// the goal has that beat booked.
+pub proof fn lands_clear(waits: [Int], throws: [Int], goal: [Int], at: Int) {
+  require leads(waits, throws, goal), 0 <= at < throws.size
+  claim throws[at] >= 0 and not waits.has(at + throws[at])
+  claim at + throws[at] < throws.size or goal.has(at + throws[at] - throws.size)
+
+  spec next = after_throw(waits, throws[0])
+  if at > 0 {
+    lands_clear(next, throws[1..], goal, at - 1)
+  } else {
+    late_balls_stay(next, throws[1..], goal)
+  }
+}
+
+pub proof fn land_apart(waits: [Int], throws: [Int], goal: [Int], a: Int, b: Int) {
+  require leads(waits, throws, goal), 0 <= a < b < throws.size
+  claim a + throws[a] != b + throws[b]
+
+  spec next = after_throw(waits, throws[0])
+  if a > 0 {
+    land_apart(next, throws[1..], goal, a - 1, b - 1)
+  } else {
+    lands_clear(next, throws[1..], goal, b - 1)
   }
 }

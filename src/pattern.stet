@@ -87,7 +87,7 @@ pub fn digits(throws: [Height]) -> Text { throws.map(height => "{height}").join(
 pub fn Pattern.height_on(self, beat: Int) -> Height { height_on(@throws, beat) }
 
 // Whether a throw from before `beat` lands on `target`.
-spec fn is_booked(throws: [Int], beat: Int, target: Int) -> Bool {
+pub spec fn is_booked(throws: [Int], beat: Int, target: Int) -> Bool {
   any earlier in beat - 9..beat { landing(throws, earlier) == target }
 }
 
@@ -102,7 +102,7 @@ fn Pattern.has_booked(self, beat: Int, target: Int) -> Bool {
 }
 
 // Whether these are the waits of the balls just before this beat's throw.
-spec fn are_waits_on(waits: [Int], throws: [Int], beat: Int) -> Bool {
+pub spec fn are_waits_on(waits: [Int], throws: [Int], beat: Int) -> Bool {
   (every wait in waits { 0 <= wait < 9 })
     and every wait in 0..9 { waits.has(wait) == is_booked(throws, beat, beat + wait) }
 }
@@ -132,11 +132,5 @@ pub proof fn can_be_juggled_forever(pattern: Pattern, beat: Int) {
     pattern.schedule_on(beat + 1).waits,
   )
 
-  throw_is_possible(pattern.schedule_on(beat).waits, pattern.throws, beat)
-  throw_leads_on(
-    pattern.schedule_on(beat).waits,
-    pattern.schedule_on(beat + 1).waits,
-    pattern.throws,
-    beat,
-  )
+  waits_move_on(pattern, pattern.schedule_on(beat).waits, beat)
 }

@@ -13,19 +13,6 @@ proof fn throw_is_possible(waits: [Int], throws: [Int], beat: Int) {
   }
 }
 
-proof fn throw_leads_on(waits: [Int], next: [Int], throws: [Int], beat: Int) {
-  require throws.size > 0, every height in throws { 0 <= height <= 9 }
-  require are_waits_on(waits, throws, beat), are_waits_on(next, throws, beat + 1)
-  require is_possible(waits, landing(throws, beat) - beat)
-  claim same_beats(after_throw(waits, landing(throws, beat) - beat), next)
-
-  spec height = landing(throws, beat) - beat
-
-  prove every wait in 0..9 {
-    next.has(wait) == (height == wait + 1 or waits.has(wait + 1))
-  }
-}
-
 spec fn landing_in_round(throws: [Int], beat: Int) -> Int {
   if throws.size == 0 { 0 } else { landing(throws, beat).floor_mod(throws.size) }
 }
@@ -66,4 +53,38 @@ proof fn no_two_land_together(throws: [Int], a: Int, b: Int) {
 proof fn rounds_repeat(throws: [Int], beat: Int, rounds: Int) {
   require throws.size > 0
   claim landing(throws, beat + rounds * throws.size) == landing(throws, beat) + rounds * throws.size
+}
+
+pub proof fn waits_move_on(pattern: Pattern, waits: [Int], beat: Int) {
+  require are_waits_on(waits, pattern.throws, beat)
+  claim is_possible(waits, landing(pattern.throws, beat) - beat)
+  claim are_waits_on(
+    after_throw(waits, landing(pattern.throws, beat) - beat),
+    pattern.throws,
+    beat + 1,
+  )
+
+  throw_is_possible(waits, pattern.throws, beat)
+  spec height = landing(pattern.throws, beat) - beat
+  prove every wait in 0..9 {
+    after_throw(waits, height).has(wait) == (height == wait + 1 or waits.has(wait + 1))
+  }
+}
+
+pub proof fn rounds_start_alike(pattern: Pattern, waits: [Int]) {
+  require are_waits_on(waits, pattern.throws, 0)
+  claim are_waits_on(waits, pattern.throws, pattern.throws.size)
+
+  spec size = pattern.throws.size
+  prove every beat in -9..0 {
+    landing(pattern.throws, beat + size) == landing(pattern.throws, beat) + size
+  } by {
+    rounds_repeat(pattern.throws, beat, 1)
+  }
+
+  prove every beat in size - 9..size {
+    landing(pattern.throws, beat - size) == landing(pattern.throws, beat) - size
+  } by {
+    rounds_repeat(pattern.throws, beat, -1)
+  }
 }

@@ -48,12 +48,12 @@ test "any two short patterns have a routine just if their averages agree, and it
   }
 }
 
-fn rounds_of(pattern: Str) -> List<Int> {
+fn rounds_in_routine(pattern: Str) -> List<Int> {
   routine = between(pattern, pattern) else panic("a pattern leads into itself")
   routine.sections().map(section => section.rounds)
 }
 
-test rounds_of {
+test rounds_in_routine {
   "3"         => [8, 8]
   "51"        => [4, 4]
   "531"       => [3, 3]

@@ -2,7 +2,7 @@
 // else follows when throws lead from one schedule to another.
 part of bridge
 
-proof fn late_balls_stay(waits: [Int], throws: [Int], goal: [Int]) {
+pub proof fn late_balls_stay(waits: [Int], throws: [Int], goal: [Int]) {
   require leads(waits, throws, goal)
   claim late_balls_fit(waits, goal, throws.size)
 

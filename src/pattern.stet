@@ -109,7 +109,11 @@ pub spec fn are_waits_on(waits: [Int], throws: [Int], beat: Int) -> Bool {
 
 // Returns where the balls are just before this beat's throw, the first to land first.
 pub fn Pattern.schedule_on(self, beat: Int) -> Schedule {
+  // Beyond these beats, the landings that it looks at would overflow.
+  require Int.min_value() + 9 <= beat <= Int.max_value() - 8
   claim are_waits_on(result.waits, @throws, beat)
+  claim never panics
+  claim terminates
 
   var waits = List<Wait>()
   for wait in 0..max_height {
@@ -125,7 +129,7 @@ pub fn Pattern.ball_count(self) -> Size { @schedule_on(0).ball_count() }
 
 // On every beat, the pattern's throw is free, and leaves the balls ready for its next one.
 pub proof fn can_be_juggled_forever(pattern: Pattern, beat: Int) {
-  require beat < Int.max_value()
+  require Int.min_value() + 9 <= beat < Int.max_value() - 8
   claim is_possible(pattern.schedule_on(beat).waits, pattern.height_on(beat))
   claim same_beats(
     after_throw(pattern.schedule_on(beat).waits, pattern.height_on(beat)),
@@ -133,4 +137,12 @@ pub proof fn can_be_juggled_forever(pattern: Pattern, beat: Int) {
   )
 
   waits_move_on(pattern, pattern.schedule_on(beat).waits, beat)
+}
+
+// A pattern has the same number of balls on every beat.
+pub proof fn ball_count_is_constant(pattern: Pattern, schedule: Schedule, beat: Int) {
+  require beat >= 0, are_waits_on(schedule.waits, pattern.throws, beat)
+  claim schedule.ball_count() == pattern.ball_count()
+
+  balls_are_as_many(pattern, pattern.schedule_on(0).waits, 0, schedule.waits, beat)
 }

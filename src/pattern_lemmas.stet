@@ -88,3 +88,27 @@ pub proof fn rounds_start_alike(pattern: Pattern, waits: [Int]) {
     rounds_repeat(pattern.throws, beat, -1)
   }
 }
+
+// The balls on any two beats are as many, since each throw between them keeps their number.
+proof fn balls_are_as_many(
+  pattern: Pattern,
+  waits: [Int],
+  beat: Int,
+  later_waits: [Int],
+  later: Int,
+) {
+  require beat <= later, waits.all_distinct(wait => wait), later_waits.all_distinct(wait => wait)
+  require are_waits_on(waits, pattern.throws, beat),
+    are_waits_on(later_waits, pattern.throws, later)
+  claim waits.size == later_waits.size
+  decreases later - beat
+
+  if beat < later {
+    waits_move_on(pattern, waits, beat)
+    spec next = after_throw(waits, landing(pattern.throws, beat) - beat)
+    balls_are_as_many(pattern, next, beat + 1, later_waits, later)
+  } else {
+    pigeonhole(waits, wait => wait, later_waits)
+    pigeonhole(later_waits, wait => wait, waits)
+  }
+}

@@ -1,8 +1,8 @@
 // A pattern as it's being juggled: the beat that it has reached, and the throws that were changed.
-import ./bridge
-import ./pattern { Pattern }
+import ./bridge { late_balls_fit, leads }
+import ./pattern { Pattern, ball_count_is_constant }
 import ./routine { Routine }
-import ./schedule { Ball, Height, Refusal, Schedule, after_throw, is_possible }
+import ./schedule { Ball, Height, Refusal, Schedule, after_throw, is_possible, max_height }
 
 // Who chose a throw. After one of the player's, the toy plans a way back into the pattern.
 pub type Source = pattern | bridge | player | way_back
@@ -28,6 +28,7 @@ pub type Performance {
   departures: Map<Int, Throw> = Map(),
 }
   // The number of balls never changes.
+  claim @schedule.ball_count() == @pattern.ball_count()
   claim every method { @schedule.waits.size == old @schedule.waits.size }
 
 pub fn Performance.new(take pattern: Pattern) -> Performance {
@@ -77,17 +78,42 @@ pub fn Performance.throw(edit self, height: Height) {
   if is_change { @plan_way_back() }
 }
 
-// Plans the fewest throws that rejoin the pattern in time, where it would have been anyway.
 fn Performance.plan_way_back(edit self) {
   now = @beat
   @departures.retain((beat, _) => beat < now)
-
-  var beats = 0
-  while not bridge.can_reach(@schedule, @pattern.schedule_on(now + beats), beats) { beats += 1 }
-
-  for at, height in bridge.of_length(@schedule, @pattern.schedule_on(now + beats), beats) {
+  for at, height in way_back(@schedule, @pattern, now) {
     @departures[now + at] = Throw { height, source: :way_back }
   }
+}
+
+// Returns the fewest throws that rejoin the pattern in time, where it would have been anyway.
+fn way_back(from: Schedule, pattern: Pattern, now: Size) -> List<Height> {
+  proved require from.ball_count() == pattern.ball_count()
+  claim result.size <= 9 and leads(from.waits, result, pattern.schedule_on(now + result.size).waits)
+  claim every beats in 0..result.size {
+    not late_balls_fit(from.waits, pattern.schedule_on(now + beats).waits, beats)
+  }
+
+  claim never panics except ["deep recursion"]
+
+  var beats = 0
+  while not bridge.can_reach(from, pattern.schedule_on(now + beats), beats) {
+    invariant 0 <= beats <= max_height
+
+    beats += 1
+  }
+
+  goal = pattern.schedule_on(now + beats)
+  proof ball_count_is_constant(pattern, goal, now + beats)
+  bridge.of_length(from, goal, beats)
+}
+
+pub proof fn no_way_back_is_shorter(from: Schedule, pattern: Pattern, now: Size, other: [Height]) {
+  require from.ball_count() == pattern.ball_count()
+  require leads(from.waits, other, pattern.schedule_on(now + other.size).waits)
+  claim way_back(from, pattern, now).size <= other.size
+
+  bridge.late_balls_stay(from.waits, other, pattern.schedule_on(now + other.size).waits)
 }
 
 // Returns the flights of the last `before` beats, and then those of the next `after`.

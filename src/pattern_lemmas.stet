@@ -112,3 +112,15 @@ proof fn balls_are_as_many(
     pigeonhole(later_waits, wait => wait, waits)
   }
 }
+
+pub proof fn throw_is_free(pattern: Pattern, beat: Int) {
+  claim not is_booked(pattern.throws, beat, landing(pattern.throws, beat))
+  claim landing(pattern.throws, beat) == beat or is_booked(pattern.throws, beat, beat)
+
+  every_beat_is_landed_on(pattern.throws, beat)
+  prove every earlier in beat - 9..beat {
+    landing(pattern.throws, earlier) != landing(pattern.throws, beat)
+  } by {
+    no_two_land_together(pattern.throws, earlier, beat)
+  }
+}

@@ -1,6 +1,10 @@
 // A pattern as it's being juggled: the beat that it has reached, and the throws that were changed.
+part performance_lemmas
+
 import ./bridge { late_balls_fit, leads }
-import ./pattern { Pattern, ball_count_is_constant }
+import ./pattern {
+  Pattern, are_waits_on, ball_count_is_constant, is_booked, landing, throw_is_free,
+}
 import ./routine { Routine }
 import ./schedule { Ball, Height, Refusal, Schedule, after_throw, is_possible, max_height }
 
@@ -17,6 +21,8 @@ pub fn Flight.landing(self) -> Int { @beat + @height }
 // A flight lasts until its ball is thrown again, so at any time each ball is on exactly one.
 pub fn Flight.is_under_way(self, time: F64) -> Bool { F64(@beat) < time <= F64(@landing()) }
 
+type Departures = Map<Int, Throw>
+
 pub type Performance {
   pub readonly pattern: Pattern,
   // The beat whose throw is next. It starts at 0, with the pattern already in the air.
@@ -25,13 +31,57 @@ pub type Performance {
   // Which of the pattern's throws are bridges, if it's a routine.
   bridge_positions: List<Int> = [],
   // The throws that aren't the pattern's, by beat. With them, rewinding needs no history.
-  departures: Map<Int, Throw> = Map(),
+  departures: Departures = Map(),
 }
   // The number of balls never changes.
   claim @schedule.ball_count() == @pattern.ball_count()
   claim every method { @schedule.waits.size == old @schedule.waits.size }
+  // The schedule has just the beats that the throws so far have booked.
+  claim are_planned_waits(@schedule.waits, @pattern, @departures, @beat)
+  // Every throw, whether it's made or planned, is free on its beat.
+  claim is_all_free(@pattern, @departures)
+
+// The beat on which a beat's throw lands.
+spec fn planned_landing(pattern: Pattern, departures: Departures, beat: Int) -> Int {
+  claim beat <= result <= beat + 9
+
+  if departures.get(beat) is some(departure) {
+    beat + departure.height
+  } else {
+    landing(pattern.throws, beat)
+  }
+}
+
+// Whether a throw from before `beat` lands on `target`.
+spec fn is_taken(pattern: Pattern, departures: Departures, beat: Int, target: Int) -> Bool {
+  any earlier in beat - 9..beat { planned_landing(pattern, departures, earlier) == target }
+}
+
+// Whether these are the waits of the balls just before this beat's throw.
+spec fn are_planned_waits(
+  waits: [Int],
+  pattern: Pattern,
+  departures: Departures,
+  beat: Int,
+) -> Bool {
+  (every wait in waits { 0 <= wait < 9 }) and every wait in 0..9 {
+    waits.has(wait) == is_taken(pattern, departures, beat, beat + wait)
+  }
+}
+
+// Whether a beat's throw lands where no earlier one does, and has a ball to throw unless it's a 0.
+spec fn is_free_on(pattern: Pattern, departures: Departures, beat: Int) -> Bool {
+  target = planned_landing(pattern, departures, beat)
+  not is_taken(pattern, departures, beat, target)
+    and (target == beat or is_taken(pattern, departures, beat, beat))
+}
+
+spec fn is_all_free(pattern: Pattern, departures: Departures) -> Bool {
+  every beat: Int { is_free_on(pattern, departures, beat) }
+}
 
 pub fn Performance.new(take pattern: Pattern) -> Performance {
+  proof pattern_is_a_plan(pattern, pattern.schedule_on(0).waits)
   Performance { schedule: pattern.schedule_on(0), pattern }
 }
 
@@ -44,6 +94,8 @@ pub fn Performance.of_routine(routine: Routine) -> Performance {
 
 // Returns the throw that was made on a beat, or that's planned for it.
 pub fn Performance.throw_on(self, beat: Int) -> Throw {
+  claim beat + result.height == planned_landing(@pattern, @departures, beat)
+
   if @departures.get(beat) is some(departure) { return departure }
 
   is_bridge = @bridge_positions.has(beat.floor_mod(@pattern.throws.size))
@@ -51,6 +103,7 @@ pub fn Performance.throw_on(self, beat: Int) -> Throw {
 }
 
 pub fn Performance.step(edit self) {
+  proof plan_moves_on(@schedule.waits, @pattern, @departures, @beat)
   @schedule.throw(@throw_on(@beat).height)
   @beat += 1
 }
@@ -58,8 +111,11 @@ pub fn Performance.step(edit self) {
 pub fn Performance.rewind(edit self) {
   require @beat > 0
 
+  height = @throw_on(@beat - 1).height
+  proof plan_can_go_back(@schedule.waits, @pattern, @departures, @beat - 1)
+  @schedule.take_back(height)
   @beat -= 1
-  @schedule.take_back(@throw_on(@beat).height)
+  proof plan_moves_back(@schedule.waits, @pattern, @departures, @beat)
 }
 
 // Throws a height of the player's choice. If it isn't the planned one, the later throws are
@@ -75,15 +131,45 @@ pub fn Performance.throw(edit self, height: Height) {
   @departures[@beat] = Throw { height, source: :player }
   @schedule.throw(height)
   @beat += 1
-  if is_change { @plan_way_back() }
+  if is_change {
+    throws = way_back(@schedule, @pattern, @beat)
+    replan(edit @departures, @beat, throws)
+    proof changed_plan_is_free(
+      old @schedule.waits,
+      @pattern,
+      old @departures,
+      @departures,
+      old @beat,
+      height,
+      throws,
+      @pattern.schedule_on(@beat + throws.size).waits,
+    )
+  } else {
+    proof same_throws_are_free(
+      old @schedule.waits,
+      @pattern,
+      old @departures,
+      @departures,
+      old @beat,
+    )
+  }
 }
 
-fn Performance.plan_way_back(edit self) {
-  now = @beat
-  @departures.retain((beat, _) => beat < now)
-  for at, height in way_back(@schedule, @pattern, now) {
-    @departures[now + at] = Throw { height, source: :way_back }
+// Forgets the departures from `now` on, and puts the way back in their place.
+fn replan(edit departures: Departures, now: Size, throws: [Height]) {
+  claim every beat: Int {
+    departures.get(beat)
+      == if beat < now {
+        (old departures).get(beat)
+      } else if beat < now + throws.size {
+        some(Throw { height: throws[beat - now], source: :way_back })
+      } else {
+        none
+      }
   }
+
+  departures.retain((beat, _) => beat < now)
+  for at, height in throws { departures[now + at] = Throw { height, source: :way_back } }
 }
 
 // Returns the fewest throws that rejoin the pattern in time, where it would have been anyway.
@@ -119,9 +205,18 @@ pub proof fn no_way_back_is_shorter(from: Schedule, pattern: Pattern, now: Size,
 // Returns the flights of the last `before` beats, and then those of the next `after`.
 pub fn Performance.flights(self, before: Size, after: Size) -> List<Flight> {
   var schedule = @schedule, flights = List<Flight>()
-  for beat in reverse @beat - before..@beat { schedule.take_back(@throw_on(beat).height) }
+  for beat in reverse @beat - before..@beat {
+    invariant are_planned_waits(schedule.waits, @pattern, @departures, beat)
+
+    proof plan_can_go_back(schedule.waits, @pattern, @departures, beat)
+    schedule.take_back(@throw_on(beat).height)
+    proof plan_moves_back(schedule.waits, @pattern, @departures, beat)
+  }
 
   for beat in @beat - before..@beat + after {
+    invariant are_planned_waits(schedule.waits, @pattern, @departures, beat)
+
+    proof plan_moves_on(schedule.waits, @pattern, @departures, beat)
     Throw { height, source } = @throw_on(beat)
     flights.push(Flight { beat, height, source, ball: schedule.ball_at(0) })
     schedule.throw(height)

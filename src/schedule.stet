@@ -63,6 +63,9 @@ pub fn Schedule.is_free(self, height: Height) -> Bool { @refusal(height) is none
 // allow(slow-guard): there are nine balls at most
 pub fn Schedule.throw(edit self, height: Height) {
   require @is_free(height)
+
+  // Each caller has to prove that its throw is free.
+  proved require is_possible(@waits, height)
   claim @waits == after_throw(old @waits, height)
   claim @ball_count() == (old self).ball_count()
 
@@ -79,6 +82,9 @@ fn Schedule.could_follow(self, height: Height) -> Bool {
 // allow(slow-guard): there are nine balls at most
 pub fn Schedule.take_back(edit self, height: Height) {
   require @could_follow(height)
+
+  // Each caller has to prove that too.
+  proved require @could_follow(height)
   claim is_possible(@waits, height) and after_throw(@waits, height) == old @waits
 
   @waits = @waits.map(wait => if wait == height - 1 { 0 } else { wait + 1 })

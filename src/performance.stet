@@ -80,6 +80,19 @@ spec fn is_all_free(pattern: Pattern, departures: Departures) -> Bool {
   every beat: Int { is_free_on(pattern, departures, beat) }
 }
 
+spec fn have_same_throws(pattern: Pattern, a: Departures, b: Departures) -> Bool {
+  every beat: Int {
+    planned_landing(pattern, a, beat) == planned_landing(pattern, b, beat)
+  }
+}
+
+// Whether these throws come next, and only the pattern's after them.
+spec fn is_planned_next(performance: Performance, throws: [Int]) -> Bool {
+  (every at, height in throws {
+    performance.departures.get(performance.beat + at)?.height == height
+  }) and every beat, _ in performance.departures { beat < performance.beat + throws.size }
+}
+
 pub fn Performance.new(take pattern: Pattern) -> Performance {
   proof pattern_is_a_plan(pattern, pattern.schedule_on(0).waits)
   Performance { schedule: pattern.schedule_on(0), pattern }
@@ -124,6 +137,15 @@ pub fn Performance.throw(edit self, height: Height) {
   claim succeeds == is_possible(old @schedule.waits, height)
   claim if succeeds { @schedule.waits == after_throw(old @schedule.waits, height) }
   claim if fails { identical(self, old self) }
+
+  // The planned height keeps every throw, and any other is followed by the way back.
+  claim if succeeds {
+    if height == (old self).throw_on(old @beat).height {
+      have_same_throws(@pattern, old @departures, @departures)
+    } else {
+      is_planned_next(self, way_back(@schedule, @pattern, @beat))
+    }
+  }
 
   if @schedule.refusal(height) is some(refusal) { fail refusal }
 

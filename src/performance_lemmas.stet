@@ -71,10 +71,7 @@ proof fn same_throws_are_free(
   now: Size,
 ) {
   require is_all_free(pattern, before), are_planned_waits(waits, pattern, before, now)
-  require every beat: Int {
-    planned_landing(pattern, after, beat) == planned_landing(pattern, before, beat)
-  }
-
+  require have_same_throws(pattern, before, after)
   claim is_all_free(pattern, after)
   claim are_planned_waits(
     after_throw(waits, planned_landing(pattern, before, now) - now),

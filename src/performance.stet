@@ -6,7 +6,7 @@ import ./pattern {
   Pattern, are_waits_on, ball_count_is_constant, is_booked, landing, throw_is_free,
 }
 import ./routine { Routine }
-import ./schedule { Ball, Height, Refusal, Schedule, after_throw, is_possible, max_height }
+import ./schedule { Ball, Height, Refusal, Schedule, Wait, after_throw, is_possible, max_height }
 
 // Who chose a throw. After one of the player's, the toy plans a way back into the pattern.
 pub type Source = pattern | bridge | player | way_back
@@ -30,16 +30,32 @@ pub type Performance {
   pub readonly schedule: Schedule,
   // Which of the pattern's throws are bridges, if it's a routine.
   bridge_positions: List<Int> = [],
-  // The throws that aren't the pattern's, by beat. With them, rewinding needs no history.
+  // The throws that aren't the pattern's, by beat. With them, rewinding needs nothing else.
   departures: Departures = Map(),
+  // Where the balls were just before each throw so far. Only the proofs keep this.
+  history: ProofOnly<List<List<Wait>>> = proof_only([]),
 }
   // The number of balls never changes.
   claim @schedule.ball_count() == @pattern.ball_count()
   claim every method { @schedule.waits.size == old @schedule.waits.size }
+  claim every method { @pattern == old @pattern }
   // The schedule has just the beats that the throws so far have booked.
   claim are_planned_waits(@schedule.waits, @pattern, @departures, @beat)
   // Every throw, whether it's made or planned, is free on its beat.
   claim is_all_free(@pattern, @departures)
+  // The throws so far lead from each place in the history to the next.
+  claim @history.size == @beat
+  claim every beat, waits in @history {
+    is_thrown(
+      waits,
+      planned_landing(@pattern, @departures, beat) - beat,
+      @history.get(beat + 1) else @schedule.waits,
+    )
+  }
+
+spec fn is_thrown(waits: [Int], height: Int, next: [Int]) -> Bool {
+  is_possible(waits, height) and after_throw(waits, height) == next
+}
 
 // The beat on which a beat's throw lands.
 spec fn planned_landing(pattern: Pattern, departures: Departures, beat: Int) -> Int {
@@ -116,18 +132,30 @@ pub fn Performance.throw_on(self, beat: Int) -> Throw {
 }
 
 pub fn Performance.step(edit self) {
+  claim @schedule.waits == after_throw(old @schedule.waits, (old self).throw_on(old @beat).height)
+  claim @history == old @history + [old @schedule.waits]
+  claim identical(@departures, old @departures)
+
   proof plan_moves_on(@schedule.waits, @pattern, @departures, @beat)
-  @schedule.throw(@throw_on(@beat).height)
+  height = @throw_on(@beat).height
+  @history = proof_only(@history + [@schedule.waits])
+  @schedule.throw(height)
   @beat += 1
 }
 
 pub fn Performance.rewind(edit self) {
   require @beat > 0
 
+  // Every ball is back where it was before the latest throw, and the later throws are kept.
+  claim @history + [@schedule.waits] == old @history
+  claim identical(@departures, old @departures)
+
   height = @throw_on(@beat - 1).height
   proof plan_can_go_back(@schedule.waits, @pattern, @departures, @beat - 1)
   @schedule.take_back(height)
   @beat -= 1
+  proof only_one_way_here(@schedule.waits, @history[@beat], height)
+  @history = proof_only(@history[..@beat])
   proof plan_moves_back(@schedule.waits, @pattern, @departures, @beat)
 }
 
@@ -136,6 +164,7 @@ pub fn Performance.rewind(edit self) {
 pub fn Performance.throw(edit self, height: Height) {
   claim succeeds == is_possible(old @schedule.waits, height)
   claim if succeeds { @schedule.waits == after_throw(old @schedule.waits, height) }
+  claim if succeeds { @history == old @history + [old @schedule.waits] }
   claim if fails { identical(self, old self) }
 
   // The planned height keeps every throw, and any other is followed by the way back.
@@ -151,6 +180,7 @@ pub fn Performance.throw(edit self, height: Height) {
 
   is_change = height != @throw_on(@beat).height
   @departures[@beat] = Throw { height, source: :player }
+  @history = proof_only(@history + [@schedule.waits])
   @schedule.throw(height)
   @beat += 1
   if is_change {

@@ -190,3 +190,15 @@ proof fn changed_plan_is_free(
     if beat >= end { rejoined_throw_is_free(goal, pattern, after, end, beat) }
   }
 }
+
+proof fn only_one_way_here(a: [Int], b: [Int], height: Int) {
+  require is_possible(a, height),
+    is_possible(b, height),
+    after_throw(a, height) == after_throw(b, height)
+  claim a == b
+
+  prove a.size == after_throw(a, height).size
+  prove every ball in 0..a.size { a[ball] == b[ball] } by {
+    prove after_throw(a, height)[ball] == after_throw(b, height)[ball]
+  }
+}

@@ -1,5 +1,6 @@
 // A Session runs the view with no terminal.
 import extra/tui
+import ./helpers { Cell, cells_of }
 
 const right = "\x1b[C"
 const left = "\x1b[D"
@@ -190,6 +191,69 @@ test "a new pattern ends the routine" {
   var toy = juggling("3")
   _ = toy.press("b441\r")
   expect toy.press("p4\r").starts_with(" 4 fountain") and not toy.app.is_playing
+}
+
+test "each digit key throws its own height" {
+  height = each(0..=9)
+  var toy = juggling(if height == 0 { "0" } else { "1" })
+  _ = toy.press("{height}")
+  expect toy.app.performance.beat == 1 and toy.app.performance.throw_on(0).height == height
+}
+
+test "Backspace rewinds too, and = is + without Shift" {
+  var toy = juggling("3")
+  expect toy.press("{right}{right}\x7f").contains("Beat 2:")
+  expect toy.press("= ").contains("Playing at 160 ")
+}
+
+test "the status line says what's thrown next, and who chose it" {
+  var toy = juggling("3")
+  expect toy.press("8{left}").contains("Beat 1: A goes to beat 9 with an 8, as you chose.")
+  expect toy.press("p504\r{right}").contains("Beat 2: no ball lands, so the hand rests with a 0.")
+
+  _ = toy.press("p3\rb51\r")
+  expect toy.press(right.repeat(7))
+    .contains("Beat 9: C goes to beat 13 with a 4, as part of a bridge.")
+}
+
+test "the heading counts the balls" {
+  (text, count) = each(("0", " 0 balls"), ("1", " 1 ball"), ("97531", " 5 balls"))
+  var toy = juggling(text)
+  expect toy.screen().lines()[0].trim_end().ends_with(count)
+}
+
+test "a pattern is previewed as she types it" {
+  var toy = Toy.new()
+  expect row(toy.press("531"), "throw").starts_with("5 3 1 5 3 1")
+}
+
+test "Esc on the first screen leads to the cascade" {
+  var toy = Toy.new()
+  expect toy.press(escape).starts_with(" 3 cascade") and not toy.app.is_playing
+}
+
+test "the juggler is left out below 68 columns" {
+  (columns, balls) = each((67, 3), (68, 6))
+  var toy = juggling("3")
+  toy.session.resize((columns, 24))
+  expect toy.screen().count("●") == balls
+}
+
+// The parts of the screen that have the juggler, and the arcs.
+fn Toy.pictures(edit self) -> (List<Cell>, List<Cell>) {
+  cells = cells_of(@frame()).filter(cell => cell.has_dots())
+  (cells.filter(cell => cell.column < 24), cells.filter(cell => cell.column >= 24))
+}
+
+test "both pictures move on every tick of a throw" {
+  var toy = juggling("531")
+  toy.session.send_keys(right)
+  for _ in 0..12 {
+    before = toy.pictures()
+    toy.wait(1)
+    after = toy.pictures()
+    expect after.0 != before.0 and after.1 != before.1
+  }
 }
 
 type Extent = Int where 0 <= it <= 100

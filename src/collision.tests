@@ -1,3 +1,4 @@
+import ./helpers { cells_of }
 import ./pattern { Pattern }
 
 fn problem_in(text: Str) -> Problem {
@@ -36,4 +37,48 @@ test "the picture marks the colliding throws, and the beat where they land" {
 test "a collision far into a long pattern is brought into view" {
   (rows, highlighted) = picture_of("{"3".repeat(100)}43")
   expect rows[0].contains("╳") and rows[2].contains("101 102") and highlighted == "4 3"
+}
+
+test "the picture starts from the earliest collision, with room for it to land" {
+  (rows, highlighted) = picture_of("{"3".repeat(20)}43{"3".repeat(20)}53")
+  expect rows[2].starts_with(" beat  20  21") and highlighted == "4 3"
+
+  // The throws would be in sight from the start, but not their landing on beat 15.
+  expect picture_of("{"3".repeat(10)}43").0[0].contains("╳")
+}
+
+test "each throw has its arc, and those that collide are red and come down on a cross" {
+  :collides(throws, collisions) =
+    problem_in(each("543", "3343", "10", "513", "9070", "98")) else panic("they aren't digits")
+  var frame = Frame.new((100, 20))
+  draw(edit frame, throws, collisions)
+  cells = cells_of(frame)
+
+  // The strip takes the last three rows, and beat 1 is in column 8.
+  colliding = collisions.flat_map(each => [each.first, each.second])
+  var landings = colliding.map(beat => 8 + 4 * (beat + throws[beat % throws.size])).sorted()
+  landings.dedup()
+  expect cells.filter(cell => cell.char == '╳').map(cell => cell.column) == landings
+
+  red = cells.filter(cell => cell.has_dots() and cell.style == alarm)
+  expect red.map(cell => cell.column).min() == 8 + 4 * collisions[0].first
+  expect red.map(cell => cell.column).max() == landings.last()
+  for column in landings {
+    expect red.any(cell => cell.column == column and cell.row == 16)
+  }
+
+  for beat in 0..23 {
+    var plot = Plot.new(100, 17), alone = Frame.new((100, 17))
+    arcs.add_arc(
+      edit plot,
+      Axis { origin: 8, beat_width: 4 },
+      beat,
+      throws[beat % throws.size],
+      muted,
+    )
+    plot.draw(edit alone)
+    for dot in cells_of(alone) {
+      expect cells.any(cell => cell.has_dots() and (cell.column, cell.row) == (dot.column, dot.row))
+    }
+  }
 }

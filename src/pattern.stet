@@ -28,6 +28,18 @@ pub spec fn never_collides(throws: [Int]) -> Bool {
   }
 }
 
+// Whether each of these is a collision, and none that starts in the first round is left out.
+spec fn are_collisions_of(throws: [Int], collisions: [Collision]) -> Bool {
+  (every found in collisions {
+    found.first < found.second and landing(throws, found.first) == landing(throws, found.second)
+  })
+    and every first in 0..throws.size, second in first + 1..first + 10 {
+      if landing(throws, first) == landing(throws, second) {
+        collisions.any(found => found.first == first and found.second == second)
+      }
+    }
+}
+
 pub fn height_on(throws: [Height], beat: Int) -> Height {
   require throws.size > 0
   claim beat + result == landing(throws, beat)
@@ -62,6 +74,13 @@ fn find_collisions(throws: [Height]) -> List<Collision> {
 pub fn Pattern.new(take throws: List<Height>) -> Pattern {
   claim succeeds == ((old throws).size > 0 and never_collides(old throws))
   claim if succeeds { result.throws == old throws }
+
+  // Digits that collide are refused with their collisions: all of them, and no others.
+  claim if (old throws).size > 0 and fails problem {
+    problem is :collides(shown, collisions)
+      and shown == old throws
+      and are_collisions_of(shown, collisions)
+  }
 
   if throws.is_empty() { fail Problem.empty }
   collisions = find_collisions(throws)

@@ -51,3 +51,16 @@ test "a pattern has as many balls as the average of its digits, on every beat" {
     }
   }
 }
+
+test "only digits and spaces are read" {
+  for code in 0..0x3100 {
+    char = Char.of(u32(code)) else panic("{code} is a character")
+    if char is '0'..='9' {
+      expect Pattern.parse("{char}").throws == [code - 48]
+    } else if char.is_space() {
+      expect Pattern.parse("5{char}1").throws == [5, 1]
+    } else {
+      expect Pattern.parse("5{char}1") fails problem and problem == :not_a_digit(char)
+    }
+  }
+}

@@ -46,6 +46,18 @@ fn first_throw(from: Schedule, goal: Schedule, beats: Size) -> Height {
   require from.ball_count() == goal.ball_count(), 1 <= beats <= max_height
   claim is_possible(from.waits, result)
   claim result < beats or goal.waits.has(result - beats)
+
+  // It's the lowest that goes straight to a beat of the goal, or else the lowest that's free.
+  claim every height in 0..10 {
+    if is_possible(from.waits, height) {
+      if goal.waits.any(wait => wait + beats == height) {
+        beats <= result <= height
+      } else {
+        result >= beats or result <= height
+      }
+    }
+  }
+
   claim never panics
 
   for height in beats..max_height + 1 {

@@ -48,3 +48,20 @@ test "between any two schedules, the bridge is as short as a breadth-first searc
     }
   }
 }
+
+// Checks each throw against the rule in NOTES.md for choosing among the shortest bridges.
+test "each throw is the lowest that goes straight to the goal, or else the lowest that's free" {
+  schedules = List.filled_by(512, state => schedule_of(state))
+  for from in schedules {
+    for goal in schedules {
+      throws = shortest(from, goal) else continue
+      var now = copy from
+      for at, height in throws {
+        free = [0, 1, 2, 3, 4, 5, 6, 7, 8, 9].filter(each => now.is_free(each))
+        straight = free.filter(each => goal.waits.any(wait => wait + throws.size == at + each))
+        expect height == (straight.first() else free[0])
+        now.throw(height)
+      }
+    }
+  }
+}

@@ -1,5 +1,5 @@
 import extra/tui { Frame }
-import ./helpers { cells_of, performing }
+import ./helpers { Cell, cells_of, performing }
 
 fn flight(beat: Int, height: schedule.Height) -> Flight {
   Flight { beat, height, source: :pattern, ball: 0 }
@@ -69,24 +69,39 @@ test "a 1 is handed across, a 2 is held, and above that a higher throw goes high
   }
 }
 
+fn picture(flights: [Flight], time: F64) -> List<Cell> {
+  var plot = Plot.new(width, 20), frame = Frame.new((width, 20))
+  add(edit plot, flights, time)
+  plot.draw(edit frame)
+  cells_of(frame)
+}
+
+fn is_in(point: Point, cell: Cell) -> Bool {
+  point.x.floor() == F64(cell.column) and point.y.floor() == F64(cell.row)
+}
+
 test "each ball is drawn where it is, in its own color" {
   var performance = performing("531")
   for _ in 0..each(1..=6) { performance.step() }
 
   flights = performance.flights(10, 1)
   time = F64(performance.beat) - 0.25
-  var plot = Plot.new(width, 20), frame = Frame.new((width, 20))
-  add(edit plot, flights, time)
-  plot.draw(edit frame)
-
-  drawn = cells_of(frame).filter(cell => cell.char == '●')
+  drawn = picture(flights, time).filter(cell => cell.char == '●')
   expect drawn.size == 3
   for ball in 0..3 {
     latest = flights.last_where(each => each.ball == ball and each.beat < performance.beat)
-    point = ball_at(plot, latest else panic("it was never thrown"), time)
-    expect drawn.any(
-      cell => cell.style == ball_style(ball)
-        and (F64(cell.column), F64(cell.row)) == (point.x.floor(), point.y.floor())
-    )
+    point = ball_at(Plot.new(width, 20), latest else panic("it was never thrown"), time)
+    expect drawn.any(cell => cell.style == ball_style(ball) and is_in(point, cell))
   }
+}
+
+test "her arms follow her hands" {
+  time = F64(each(0..24)) / 12.0
+  hand = hand_at(Plot.new(width, 20), each(0, 1), time)
+  expect picture([], time).any(cell => is_in(Point { ..hand, y: hand.y + 0.5 }, cell))
+}
+
+test "a rising ball's trail is below it" {
+  cells = picture([flight(0, 9)], 1.5).filter(cell => cell.style == ball_style(0))
+  expect cells.size > 3 and cells[0].char == '●' and cells[cells.size - 1].row > cells[0].row + 3
 }

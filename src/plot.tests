@@ -25,3 +25,16 @@ test "a plot on a terminal that has no room for it stays empty" {
   plot.add_ball(Point { x: 0.0, y: 0.0 }, Style {})
   expect text_of(plot) == ""
 }
+
+test "each of a cell's eight dots is in its place" {
+  var dots = ""
+  for down in 0..4 {
+    for across in 0..2 {
+      var plot = Plot.new(1, 1)
+      plot.add_dot(Point { x: F64(across) / 2.0, y: F64(down) / 4.0 }, Style {})
+      dots.add(text_of(plot))
+    }
+  }
+
+  expect dots == "⠁⠈⠂⠐⠄⠠⡀⢀"
+}

@@ -101,6 +101,7 @@ test "each beat has its ball and its throw above it, even as the strip scrolls" 
     thrown = timeline.at(column, throw_row)
     expect "{thrown.char}" == "{planned.height}"
     expect thrown.style.color == palette.source_style(planned.source).color
+    expect thrown.style.dim == (beat > performance.beat)
 
     // A ball's letter is wider than a number, so the edge may have cut it.
     if column == timeline.left or column == columns - 1 { continue }

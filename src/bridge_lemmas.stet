@@ -45,7 +45,6 @@ pub proof fn leads_on(waits: [Int], throws: [Int], middle: [Int], more: [Int], g
 
   if throws.first() is some(first) {
     leads_on(after_throw(waits, first), throws[1..], middle, more, goal)
-    prove (throws + more)[1..] == throws[1..] + more
   } else {
     only_beats_matter(middle, waits, more, goal)
   }

@@ -78,14 +78,6 @@ pub proof fn rounds_start_alike(pattern: Pattern, waits: [Int]) {
   spec size = pattern.throws.size
   prove every beat in -9..0 {
     landing(pattern.throws, beat + size) == landing(pattern.throws, beat) + size
-  } by {
-    rounds_repeat(pattern.throws, beat, 1)
-  }
-
-  prove every beat in size - 9..size {
-    landing(pattern.throws, beat - size) == landing(pattern.throws, beat) - size
-  } by {
-    rounds_repeat(pattern.throws, beat, -1)
   }
 }
 

@@ -154,7 +154,6 @@ pub fn Performance.rewind(edit self) {
   proof plan_can_go_back(@schedule.waits, @pattern, @departures, @beat - 1)
   @schedule.take_back(height)
   @beat -= 1
-  proof only_one_way_here(@schedule.waits, @history[@beat], height)
   @history = proof_only(@history[..@beat])
   proof plan_moves_back(@schedule.waits, @pattern, @departures, @beat)
 }
@@ -235,11 +234,7 @@ fn way_back(from: Schedule, pattern: Pattern, now: Size) -> List<Height> {
   claim never panics except ["deep recursion"]
 
   var beats = 0
-  while not bridge.can_reach(from, pattern.schedule_on(now + beats), beats) {
-    invariant 0 <= beats <= max_height
-
-    beats += 1
-  }
+  while not bridge.can_reach(from, pattern.schedule_on(now + beats), beats) { beats += 1 }
 
   goal = pattern.schedule_on(now + beats)
   proof ball_count_is_constant(pattern, goal, now + beats)
@@ -258,16 +253,12 @@ pub proof fn no_way_back_is_shorter(from: Schedule, pattern: Pattern, now: Size,
 pub fn Performance.flights(self, before: Size, after: Size) -> List<Flight> {
   var schedule = @schedule, flights = List<Flight>()
   for beat in reverse @beat - before..@beat {
-    invariant are_planned_waits(schedule.waits, @pattern, @departures, beat)
-
     proof plan_can_go_back(schedule.waits, @pattern, @departures, beat)
     schedule.take_back(@throw_on(beat).height)
     proof plan_moves_back(schedule.waits, @pattern, @departures, beat)
   }
 
   for beat in @beat - before..@beat + after {
-    invariant are_planned_waits(schedule.waits, @pattern, @departures, beat)
-
     proof plan_moves_on(schedule.waits, @pattern, @departures, beat)
     Throw { height, source } = @throw_on(beat)
     flights.push(Flight { beat, height, source, ball: schedule.ball_at(0) })

@@ -56,11 +56,6 @@ proof fn plan_moves_back(waits: [Int], pattern: Pattern, departures: Departures,
   prove every wait in 1..10 {
     after_throw(waits, height).has(wait - 1) == (height == wait or waits.has(wait))
   }
-
-  prove every wait in 1..10 {
-    is_taken(pattern, departures, beat + 1, beat + wait)
-      == (height == wait or is_taken(pattern, departures, beat, beat + wait))
-  }
 }
 
 proof fn same_throws_are_free(
@@ -80,9 +75,7 @@ proof fn same_throws_are_free(
     now + 1,
   )
 
-  prove every beat: Int { is_free_on(pattern, after, beat) } by {
-    past_is_kept(pattern, before, after, beat)
-  }
+  prove every beat: Int { is_free_on(pattern, after, beat) }
 
   plan_moves_on(waits, pattern, after, now)
 }
@@ -140,15 +133,6 @@ proof fn rejoined_throw_is_free(
   claim is_free_on(pattern, departures, beat)
 
   throw_is_free(pattern, beat)
-  prove every target in beat..beat + 10 {
-    is_taken(pattern, departures, beat, target) == is_booked(pattern.throws, beat, target)
-  } by {
-    prove is_taken(pattern, departures, end, target) == is_booked(pattern.throws, end, target) by {
-      if target - end < 9 {
-        prove waits.has(target - end) == is_taken(pattern, departures, end, target)
-      }
-    }
-  }
 }
 
 // A changed plan is the old one until her throw, then the way back, and then the pattern.
@@ -182,23 +166,10 @@ proof fn changed_plan_is_free(
   claim is_all_free(pattern, after)
   claim are_planned_waits(after_throw(waits, height), pattern, after, now + 1)
 
-  prove are_planned_waits(waits, pattern, after, now)
   waits_follow(waits, pattern, after, now)
   leading_throws_are_free(after_throw(waits, height), throws, goal, pattern, after, now + 1)
   prove every beat: Int { is_free_on(pattern, after, beat) } by {
     if beat < now { past_is_kept(pattern, before, after, beat) }
     if beat >= end { rejoined_throw_is_free(goal, pattern, after, end, beat) }
-  }
-}
-
-proof fn only_one_way_here(a: [Int], b: [Int], height: Int) {
-  require is_possible(a, height),
-    is_possible(b, height),
-    after_throw(a, height) == after_throw(b, height)
-  claim a == b
-
-  prove a.size == after_throw(a, height).size
-  prove every ball in 0..a.size { a[ball] == b[ball] } by {
-    prove after_throw(a, height)[ball] == after_throw(b, height)[ball]
   }
 }

@@ -100,8 +100,6 @@ pub fn Routine.as_pattern(self) -> Pattern {
   sections = @sections()
   var throws = List<Height>()
   for at, section in sections {
-    invariant throws == played(sections[..at])
-
     for round in 0..section.rounds {
       invariant throws == played(sections[..at]) + in_rounds(section.throws, round)
 

@@ -9,9 +9,7 @@ proof fn rest_of_round_leads(pattern: Pattern, waits: [Int], start: [Int], at: I
 
   if at < pattern.throws.size {
     waits_move_on(pattern, waits, at)
-    prove landing(pattern.throws, at) == at + pattern.throws[at]
     rest_of_round_leads(pattern, after_throw(waits, pattern.throws[at]), start, at + 1)
-    prove pattern.throws[at..][1..] == pattern.throws[at + 1..]
   } else {
     rounds_start_alike(pattern, start)
   }
@@ -36,12 +34,9 @@ proof fn loop_never_collides(waits: [Int], throws: [Int]) {
   prove every first in 0..throws.size, second in first + 1..first + 10 {
     landing(throws, first) != landing(throws, second)
   } by {
-    prove landing(throws, first) == first + throws[first]
     if second < throws.size {
-      prove landing(throws, second) == second + throws[second]
       bridge.land_apart(waits, throws, waits, first, second)
     } else {
-      prove second.floor_mod(throws.size) == second - throws.size
       bridge.lands_clear(waits, throws, waits, first)
       bridge.lands_clear(waits, throws, waits, second - throws.size)
     }
@@ -61,9 +56,13 @@ proof fn routine_never_collides(
   spec to = routine.second.schedule_on(0).waits
   spec first = in_rounds(routine.first.throws, first_rounds)
   spec second = in_rounds(routine.second.throws, second_rounds)
+
+  // The first pattern ends as it began, and the bridge leads on to the second.
   rounds_lead_back(routine.first, from, first_rounds)
-  rounds_lead_back(routine.second, to, second_rounds)
   bridge.leads_on(from, first, from, routine.there, to)
+
+  // The second does too, and the bridge back closes the loop.
+  rounds_lead_back(routine.second, to, second_rounds)
   bridge.leads_on(from, first + routine.there, to, second, to)
   bridge.leads_on(from, first + routine.there + second, to, routine.back, from)
   loop_never_collides(from, throws)

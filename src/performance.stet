@@ -110,11 +110,15 @@ spec fn is_planned_next(performance: Performance, throws: [Int]) -> Bool {
 }
 
 pub fn Performance.new(take pattern: Pattern) -> Performance {
+  claim result.pattern == old pattern and result.beat == 0 and result.departures.is_empty()
+
   proof pattern_is_a_plan(pattern, pattern.schedule_on(0).waits)
   Performance { schedule: pattern.schedule_on(0), pattern }
 }
 
 pub fn Performance.of_routine(routine: Routine) -> Performance {
+  claim result.pattern == routine.as_pattern() and result.beat == 0 and result.departures.is_empty()
+
   Performance {
     ..Performance.new(routine.as_pattern()),
     bridge_positions: routine.bridge_positions(),

@@ -19,6 +19,8 @@
 5. Rewinding puts every ball back where it was.
 6. I'm offered a bridge exactly when both patterns have the same number of balls. It really leads
    from one into the other, and no bridge is shorter.
+7. Whatever the toy plans for me can be juggled: a routine, or the way back after I change a throw.
+   No way back is shorter.
 
 ## Other rules that a player would notice
 - A pattern starts already in the air, as if it had always been going. Beat 1 is as far as she can
@@ -35,5 +37,7 @@
 - Where several bridges are shortest, each throw is the lowest that goes straight to a beat that the
   next pattern needs, or if there's none, the lowest that's free.
 - Esc on the first screen leads to the three-ball cascade.
-- The juggler is left out on a terminal that's narrower than 68 columns.
+- The juggler is left out on a terminal that's narrower than 68 columns. Below 37, the strip's edge
+  cuts off the highest throws, though they can still be thrown.
+- Each ball has its own letter and color, and its arc comes down on the beat that it has booked.
 - Nothing is saved between runs.

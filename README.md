@@ -27,26 +27,43 @@ Tab moves between fields, and Esc goes back.
 | throw | The throws made and planned. Yours are yellow, the way back is cyan, and a bridge is magenta |
 
 ## What's proved
+These are about the rules, from the point where your digits have been read to the point where
+something is drawn.
 - Two balls never land on the same beat.
-- Stepping, rewinding and throwing never change the number of balls.
-- A row of digits is accepted exactly when none of its throws collide, and each collision that's
-  found is real. On every beat of an accepted pattern, its throw is free and leads on to its next.
+- You always have as many balls as the pattern has, however you step, rewind and throw.
+- A row of digits is accepted exactly when none of its throws collide. If it's refused, each
+  collision that's found is real, and none that starts in its first round is left out. On every beat
+  of an accepted pattern, its throw is free and leads on to its next.
 - Your throw is accepted exactly when it's possible, and a refused one leaves the juggling as it was.
-- Taking back a throw, given its height, puts every ball where it was. Remembering the heights is
-  only tested.
+- Every throw that's made or planned is free on its beat, the way back included. So no step or rewind
+  can meet a collision, and nor can the pictures as they look ahead and behind.
+- After you change a throw, the plan is a way back and then the pattern. It rejoins the pattern in
+  time, and no way with fewer throws does. Stepping, rewinding and throwing the planned height keep
+  all the planned throws.
+- Rewinding puts every ball where it was, however far back you go.
 - A bridge is found exactly when two patterns have the same number of balls. Its throws lead from
   the end of one into the start of the other, and no shorter bridge does.
+- A routine is the first pattern, the bridge, the second pattern and the bridge back, with each
+  pattern at least twice and for at least 8 beats. It never collides, however often it goes round.
 
 ## What's checked as it runs
-Each throw is checked to be free as it's made, including the toy's way back after you change one. A
-routine is checked for collisions when it's put together.
+No rule above rests on such a check. The toy still checks each throw as it's made and each routine as
+it's put together, and those checks are proved never to fail. Its counts and its drawing have the
+usual checks for overflow and for an index that's out of range.
 
 ## What's only tested
-Reading what you type, planning the way back, and everything on the screen: the strip, the pictures,
-the messages and the keys. Stepping, rewinding and improvising are compared with a plain history of
-landings, and the bridges between all schedules with a breadth-first search.
+- Reading what you type, and what each key does: pausing, speed, and stopping a rewind at beat 1.
+- Everything on the screen. The strip and the arcs are read cell by cell after generated moves, from
+  the narrowest width that fits a 9, to check that each height, letter and arc is at its beat. There
+  are also tests of the colors, of each ball's path in the juggler's hands, of the picture of a
+  collision and of the messages.
+- Which throws are marked as yours or as a bridge, and which ball each arc belongs to.
+- That the bridge chosen among several shortest is the one that NOTES.md describes.
+
+Stepping, rewinding and improvising are also compared with a plain history of landings, and the ways
+back and the bridges with a breadth-first search.
 
 ## The code
 The rules are in src/schedule.stet, pattern.stet, bridge.stet, routine.stet and performance.stet,
-which know nothing of the screen. src/app.stet has the toy's state, and src/view.stet its keys and
-the way into the modules that draw.
+which know nothing of the screen. Their longer proofs are in the files that end in _lemmas.stet.
+src/app.stet has the toy's state, and src/view.stet its keys and the way into the modules that draw.

@@ -81,6 +81,9 @@ fn rounds_of(pattern: Pattern) -> Size {
   // A routine repeats each pattern at least twice, and for at least 8 beats.
   claim result >= 2 and result * pattern.throws.size >= 8
 
+  // It's no more often than that needs.
+  claim result == 2 or (result - 1) * pattern.throws.size < 8
+
   max(min_rounds, min_beats.ceil_div(pattern.throws.size))
 }
 

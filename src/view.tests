@@ -239,6 +239,19 @@ test "the juggler is left out below 68 columns" {
   expect toy.screen().count("●") == balls
 }
 
+test "a narrow terminal shows every booked beat, and the only free height" {
+  var toy = juggling("9")
+  toy.session.resize((30, 24))
+  expect row(toy.screen(), "free") == "× × × × × × × × 9"
+  expect row(toy.screen(), "lands").starts_with("A B C D E F G H I")
+}
+
+test "a narrow terminal shows where a collision lands" {
+  var toy = Toy.new()
+  toy.session.resize((44, 24))
+  expect toy.press("98").contains("╳")
+}
+
 // The parts of the screen that have the juggler, and the arcs.
 fn Toy.pictures(edit self) -> (List<Cell>, List<Cell>) {
   cells = cells_of(@frame()).filter(cell => cell.has_dots())

@@ -82,3 +82,27 @@ test "each throw has its arc, and those that collide are red and come down on a 
     }
   }
 }
+
+// From the narrowest picture that has a column for each beat.
+type Columns = Int where 17 <= it <= 100
+
+// The 3s move the collision away from the start.
+type Lead = Int where 0 <= it <= 30
+
+test "at any width, two throws that collide are in sight, and so is their landing" (
+  lead: Lead,
+  columns: Columns,
+) {
+  // The high throw lands where one of the 3s after it does.
+  high = each(4..=9)
+  :collides(throws, collisions) =
+    problem_in("{"3".repeat(lead)}{high}{"3".repeat(9)}") else panic("they aren't digits")
+  var frame = Frame.new((columns, 10))
+  draw(edit frame, throws, collisions)
+  cells = cells_of(frame)
+
+  [first, second] = cells.filter(cell => cell.style.reverse) else panic("two throws aren't marked")
+  [cross] = cells.filter(cell => cell.char == '╳') else panic("there isn't one cross")
+  expect "{first.char}{second.char}" == "{high}3"
+  expect (cross.column - first.column) * 3 == (cross.column - second.column) * high
+}

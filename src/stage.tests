@@ -83,6 +83,27 @@ test "each free height is under the beat where it would land" (
   expect timeline.row(free_row).map(cell => (cell.column, "{cell.char}")) == expected
 }
 
+// From the narrowest stage that has a column for each beat.
+type AnyColumns = Int where 17 <= it <= 160
+
+test "at any width, every booked beat and every free height is in sight" (
+  choice: Choice,
+  moves: Moves,
+  columns: AnyColumns,
+) {
+  performance = after_moves(choice, moves)
+  timeline = timeline_of(performance, columns)
+
+  // Only the beats from the present on are in reverse.
+  booked = timeline.row(lands_row).filter(cell => cell.style.reverse)
+  waits = performance.schedule.waits
+  expect booked.map(cell => cell.char) == waits.sorted()
+    .map(wait => "ABCDEFGHI".char_list()[waits.find(wait) else panic("it's there")])
+
+  shown = timeline.row(free_row).filter_map(cell => cell.char.to_digit(10))
+  for height in 0..=9 { expect shown.has(height) == may_throw(performance, height) }
+}
+
 type Lag = Int where -ticks_per_beat <= it <= ticks_per_beat
 
 test "each beat has its ball and its throw above it, even as the strip scrolls" (

@@ -37,7 +37,7 @@
 - Where several bridges are shortest, each throw is the lowest that goes straight to a beat that the
   next pattern needs, or if there's none, the lowest that's free.
 - Esc on the first screen leads to the three-ball cascade.
-- The juggler is left out on a terminal that's narrower than 68 columns. Below 37, the strip's edge
-  cuts off the highest throws, though they can still be thrown.
+- The juggler is left out on a terminal that's narrower than 68 columns. On a narrow one the beats
+  move closer together, so that the highest throw and its landing stay in sight down to 19 columns.
 - Each ball has its own letter and color, and its arc comes down on the beat that it has booked.
 - Nothing is saved between runs.

@@ -13,6 +13,11 @@ pub fn Axis.put(self, edit frame: Frame, beat: Int, row: Int, text: Str, style: 
   if 0 <= column <= frame.columns - width { frame.put(column, row, text, style) }
 }
 
+// Writes a character with a space on each side, if the beats are wide enough for that.
+pub fn Axis.put_padded(self, edit frame: Frame, beat: Int, row: Int, char: Str, style: Style) {
+  @put(edit frame, beat, row, if @beat_width >= 3 { " {char} " } else { "{char}" }, style)
+}
+
 // The player counts beats from 1. If the numbers are too wide for every beat, some are left out.
 pub fn Axis.put_number(self, edit frame: Frame, beat: Int, row: Int, style: Style) {
   number = "{beat + 1}"

@@ -7,7 +7,11 @@ import ./pattern { Collision, Problem, height_on }
 import ./plot { Plot }
 import ./schedule { Height, max_height }
 
-const beat_width = 4
+const max_beat_width = 4
+
+// Enough for the highest throw, its landing and the beat before it.
+const min_beat_count = max_height + 2
+
 const row_titles = ["lands", "throw", " beat"]
 const titles_width = 6
 
@@ -49,17 +53,18 @@ pub fn draw(edit frame: Frame, throws: [Height], collisions: [Collision]) {
   for row, title in row_titles { frame.put(0, top + row, title, muted) }
 
   var picture = Frame.new((max(frame.columns - titles_width, 0), frame.rows))
+  beat_width = (picture.columns / min_beat_count).clamp(1, max_beat_width)
   beat_count = picture.columns / beat_width
   first = collisions[0].first
   start = if first + max_height < beat_count { 0 } else { max(first - 1, 0) }
-  axis = Axis { origin: 2 - start * beat_width, beat_width }
+  axis = Axis { origin: beat_width / 2 - start * beat_width, beat_width }
   colliding = Set.of(collisions.flat_map(each => [each.first, each.second]))
 
   var plot = Plot.new(picture.columns, top)
   for beat in start..start + beat_count {
     height = height_on(throws, beat)
     style = if colliding.has(beat) { Style { ..alarm, reverse: true } } else { palette.plain }
-    axis.put(edit picture, beat, top + 1, " {height} ", style)
+    axis.put_padded(edit picture, beat, top + 1, "{height}", style)
     axis.put_number(edit picture, beat, top + 2, muted)
     arcs.add_arc(edit plot, axis, beat, height, muted)
   }

@@ -38,7 +38,8 @@ pub fn draw(edit frame: Frame, performance: Performance, lag: Int = 0) {
 
 // The present stays in one column, with room after it for the highest throw, and the beats scroll.
 fn draw_timeline(edit frame: Frame, strip_top: Int, performance: Performance, time: Int) {
-  beat_width = (frame.columns / 13).clamp(3, 7)
+  widest_that_fits = max((frame.columns - 2) / max_height, 1)
+  beat_width = min((frame.columns / 13).clamp(3, 7), widest_that_fits)
   now_column = max(frame.columns - max_height * beat_width - 3, 1)
   axis = Axis { origin: now_column - time * beat_width / ticks_per_beat, beat_width }
 

@@ -9,7 +9,7 @@ const free_row = 17
 const throw_row = 18
 const beat_row = 19
 
-// From the narrowest stage that has room for a 9.
+// From the narrowest stage on which each beat has room for its number.
 type Columns = Int where 35 <= it <= 160
 
 // The cells from column `left` on, which is past the juggler and the strip's titles.

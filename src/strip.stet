@@ -3,7 +3,7 @@ import extra/tui { Frame, Style }
 import ./axis { Axis }
 import ./palette { ball_name, ball_style, muted }
 import ./performance { Flight, Performance }
-import ./schedule { Ball, max_height }
+import ./schedule { max_height }
 
 pub table Row | title: Str {
   lands       | "lands"
@@ -18,8 +18,13 @@ pub fn draw(edit frame: Frame, top: Int, axis: Axis, performance: Performance, f
 
     wait = flight.beat - performance.beat
     ball = if wait < 0 { flight.ball } else { performance.schedule.ball_at(wait) }
-    (landing, landing_style) = landing_mark(ball, is_past: wait < 0)
-    axis.put(edit frame, flight.beat, top + Int(Row.lands), landing, landing_style)
+    lands_row = top + Int(Row.lands)
+    if ball is some(landing) {
+      style = Style { ..ball_style(landing), reverse: wait >= 0, bold: wait >= 0 }
+      axis.put_padded(edit frame, flight.beat, lands_row, ball_name(landing), style)
+    } else {
+      axis.put(edit frame, flight.beat, lands_row, "·", muted)
+    }
 
     throw_style = Style { ..palette.source_style(flight.source), dim: wait > 0 }
     axis.put(edit frame, flight.beat, top + Int(Row.throw), "{flight.height}", throw_style)
@@ -38,9 +43,4 @@ pub fn draw(edit frame: Frame, top: Int, axis: Axis, performance: Performance, f
 
     axis.put(edit frame, performance.beat + height, top + Int(Row.free), mark, style)
   }
-}
-
-fn landing_mark(landing: Ball?, is_past: Bool) -> (Text, Style) {
-  ball = landing else return ("·", muted)
-  (" {ball_name(ball)} ", Style { ..ball_style(ball), reverse: not is_past, bold: not is_past })
 }

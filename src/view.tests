@@ -252,6 +252,13 @@ test "a narrow terminal shows where a collision lands" {
   expect toy.press("98").contains("╳")
 }
 
+test "beat 999 doesn't run into beat 1000" {
+  var toy = juggling("3")
+  for _ in 0..995 { toy.app.step() }
+
+  expect row(toy.press(""), "beat").words().has("1000")
+}
+
 // The parts of the screen that have the juggler, and the arcs.
 fn Toy.pictures(edit self) -> (List<Cell>, List<Cell>) {
   cells = cells_of(@frame()).filter(cell => cell.has_dots())

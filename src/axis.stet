@@ -18,10 +18,12 @@ pub fn Axis.put_padded(self, edit frame: Frame, beat: Int, row: Int, char: Str, 
   @put(edit frame, beat, row, if @beat_width >= 3 { " {char} " } else { "{char}" }, style)
 }
 
-// The player counts beats from 1. If the numbers are too wide for every beat, some are left out.
+// The player counts beats from 1. If the widest number in sight leaves no gap before the next
+// beat's, some are left out.
 pub fn Axis.put_number(self, edit frame: Frame, beat: Int, row: Int, style: Style) {
-  number = "{beat + 1}"
-  if (beat + 1) % (number.size + 1).ceil_div(@beat_width) == 0 {
-    @put(edit frame, beat, row, number, style)
+  last_in_sight = (frame.columns - 1 - @origin) / @beat_width
+  widest = "{last_in_sight + 1}".size
+  if (beat + 1) % (widest + 1).ceil_div(@beat_width) == 0 {
+    @put(edit frame, beat, row, "{beat + 1}", style)
   }
 }

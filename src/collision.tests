@@ -15,6 +15,11 @@ test "the explanation names each throw that lands on the beat" {
     == "Collision: the 1 on beat 1 lands on beat 2, where the 0 needs an empty hand."
 }
 
+test "a low throw that collides sooner is explained, and not a high one before it" {
+  expect explain(problem_in("921"))
+    == "Collision: the 2 on beat 2 and the 1 on beat 3 both land on beat 4."
+}
+
 // Returns the picture's three rows of text, and its highlighted throws.
 fn picture_of(text: Str) -> (List<Text>, Text) {
   :collides(throws, collisions) = problem_in(text) else panic("{text} isn't digits")

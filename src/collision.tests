@@ -20,6 +20,46 @@ test "a low throw that collides sooner is explained, and not a high one before i
     == "Collision: the 2 on beat 2 and the 1 on beat 3 both land on beat 4."
 }
 
+// Makes the throws one by one, and returns the first beat that two of them land on, with the beats
+// that they were made on. A 0 lands on its own beat, and the beats count from 1.
+fn first_mishap(throws: [Height]) -> (Int, List<Int>)? {
+  var arrivals = Map<Int, List<Int>>()
+  for beat in 1..=throws.size + 9 {
+    arrivals.get_or_insert(beat + throws[(beat - 1) % throws.size], []).push(beat)
+    if arrivals.get(beat) is some(thrown) and thrown.size > 1 { return (beat, thrown) }
+  }
+
+  none
+}
+
+const digit_set = ascii_set("0123456789")
+
+fn check_first_mishap_is_shown(throws: [Height]) {
+  (landing, thrown) = first_mishap(throws) else return
+  text = pattern.digits(throws)
+  parts = explain(problem_in(text)).split_text("on beat ").list()
+  named = parts[1..].filter_map(part => part[..part.bytes.skip(0, digit_set)].to_int())
+  expect named == thrown.filter(beat => beat != landing) + [landing]
+
+  in_sight = picture_of(text).0[2]
+  expect named.all(beat => in_sight.words().has("{beat}"))
+}
+
+test "the words and the picture are of the first collision to happen, for any three digits" {
+  for number in 0..1000 {
+    check_first_mishap_is_shown([number / 100, number / 10 % 10, number % 10])
+  }
+}
+
+type Throws = List<Height> where 1 <= it.size <= 30
+
+// The 3s move the collision away from the start.
+type Lead = Int where 0 <= it <= 30
+
+test "the words and the picture are of the first collision to happen" (lead: Lead, throws: Throws) {
+  check_first_mishap_is_shown(List.filled(lead, Height(3)) + throws)
+}
+
 // Returns the picture's three rows of text, and its highlighted throws.
 fn picture_of(text: Str) -> (List<Text>, Text) {
   :collides(throws, collisions) = problem_in(text) else panic("{text} isn't digits")
@@ -90,9 +130,6 @@ test "each throw has its arc, and those that collide are red and come down on a 
 
 // From the narrowest picture that has a column for each beat.
 type Columns = Int where 17 <= it <= 100
-
-// The 3s move the collision away from the start.
-type Lead = Int where 0 <= it <= 30
 
 test "at any width, two throws that collide are in sight, and so is their landing" (
   lead: Lead,

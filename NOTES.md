@@ -28,8 +28,8 @@
 - A pattern may be of any length, and spaces in it are ignored. `0` is a pattern with no balls.
 - A 0 is a beat with an empty hand. It's the only throw then, and a ball that would land on a
   pattern's 0 counts as a collision.
-- Digits that collide are drawn, but can't be juggled. The words and the picture start from the
-  earliest collision.
+- Digits that collide are drawn, but can't be juggled. The words name the throws that land on the
+  earliest beat that has a collision, and the picture has those in sight.
 - Rewinding keeps the later throws, and so does throwing the height that was already planned.
 - Stepping, rewinding, throwing or opening a form pauses the playing. A new pattern starts paused, and
   a new routine starts playing.

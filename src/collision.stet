@@ -19,13 +19,20 @@ pub fn explain(problem: Problem) -> Text {
   match problem {
     :empty => "Type some digits."
     :not_a_digit(char) => "“{char}” isn't a digit."
-    :collides(throws, collisions) => explain_first(throws, collisions)
+    :collides(throws, collisions) => explain_earliest(throws, collisions)
   }
 }
 
-// Names every throw that lands together with the earliest one that collides.
-fn explain_first(throws: [Height], collisions: [Collision]) -> Text {
-  first = collisions[0].first
+// Returns the beat of the first throw into the collision that happens soonest.
+fn start_of_earliest(throws: [Height], collisions: [Collision]) -> Int {
+  earliest = collisions.min_by(each => (each.first + height_on(throws, each.first), each.first))
+    else panic("digits that collide come with a collision")
+  earliest.first
+}
+
+// Names every throw that lands in the earliest collision.
+fn explain_earliest(throws: [Height], collisions: [Collision]) -> Text {
+  first = start_of_earliest(throws, collisions)
   landing = first + height_on(throws, first)
   beats = [first] + collisions.filter(each => each.first == first).map(each => each.second)
   names = beats
@@ -47,7 +54,7 @@ fn join_with_and(items: [Text]) -> Text {
   if last == 0 { items[0] } else { "{items[..last].join(", ")} and {items[last]}" }
 }
 
-// Draws as many beats as fit, from the start or else from just before the first collision.
+// Draws as many beats as fit, from the start or else from just before the earliest collision.
 pub fn draw(edit frame: Frame, throws: [Height], collisions: [Collision]) {
   top = max(frame.rows - row_titles.size, 0)
   for row, title in row_titles { frame.put(0, top + row, title, muted) }
@@ -55,7 +62,7 @@ pub fn draw(edit frame: Frame, throws: [Height], collisions: [Collision]) {
   var picture = Frame.new((max(frame.columns - titles_width, 0), frame.rows))
   beat_width = (picture.columns / min_beat_count).clamp(1, max_beat_width)
   beat_count = picture.columns / beat_width
-  first = collisions[0].first
+  first = start_of_earliest(throws, collisions)
   start = if first + max_height < beat_count { 0 } else { max(first - 1, 0) }
   axis = Axis { origin: beat_width / 2 - start * beat_width, beat_width }
   colliding = Set.of(collisions.flat_map(each => [each.first, each.second]))

@@ -149,6 +149,16 @@ test "the heading marks the next throw, unless she has left the pattern" {
   expect toy.marked() == ""
 }
 
+test "typing the pattern's own throw isn't leaving the pattern" {
+  var toy = juggling("531")
+  _ = toy.press("5{left}")
+  expect toy.marked() == "5"
+
+  _ = toy.press("p3\rb51\r")
+  _ = toy.press("{right.repeat(7)}4{left}")
+  expect toy.marked() == "bridge 4"
+}
+
 test "the heading follows a pattern that's too long for it" {
   var toy = juggling("{"3".repeat(100)}531")
   expect toy.press(right.repeat(100)).starts_with(" …531 ") and toy.marked() == "5"

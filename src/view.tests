@@ -1,6 +1,6 @@
 // A Session runs the view with no terminal.
 import extra/tui
-import ./helpers { Cell, cells_of }
+import ./helpers { Cell, Choice, Move, cells_of, performing, samples }
 
 const right = "\x1b[C"
 const left = "\x1b[D"
@@ -157,6 +157,33 @@ test "typing the pattern's own throw isn't leaving the pattern" {
   _ = toy.press("p3\rb51\r")
   _ = toy.press("{right.repeat(7)}4{left}")
   expect toy.marked() == "bridge 4"
+}
+
+type Moves = List<Move> where it.size <= 20
+
+test "the heading has a mark just when she's juggling as if she had changed nothing" (
+  choice: Choice,
+  moves: Moves,
+) {
+  var toy = juggling(samples[choice])
+
+  // Rewinding to the start at the end passes each throw again.
+  for move in moves + List.filled(moves.size, Move.rewind) {
+    match move {
+      :step => toy.app.step()
+      :rewind => toy.app.rewind()
+      :throw(height) => toy.app.throw(height)
+    }
+
+    actual = copy toy.app.performance
+    var unchanged = performing(samples[choice])
+    while unchanged.beat < actual.beat { unchanged.step() }
+
+    height = unchanged.throw_on(actual.beat).height
+    is_same = actual.schedule.waits.sorted() == unchanged.schedule.waits.sorted()
+      and actual.throw_on(actual.beat).height == height
+    expect toy.marked() == if is_same { "{height}" } else { "" }
+  }
 }
 
 test "the heading follows a pattern that's too long for it" {

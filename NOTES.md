@@ -31,6 +31,8 @@
 - Digits that collide are drawn, but can't be juggled. The words name the throws that land on the
   earliest beat that has a collision, and the picture has those in sight.
 - Rewinding keeps the later throws, and so does throwing the height that was already planned.
+- The heading marks her place while the booked beats and the next throw are the pattern's, even if
+  she typed that throw herself.
 - Stepping, rewinding, throwing or opening a form pauses the playing. A new pattern starts paused, and
   a new routine starts playing.
 - A routine repeats each pattern at least twice, and for at least 8 beats.

@@ -15,9 +15,10 @@ const page_size = 50
 
 pub fn show(performance: Performance, routine: Routine?) {
   // There's no mark while she has left the pattern.
-  position = match performance.throw_on(performance.beat).source {
-    :pattern | :bridge => some(performance.beat % performance.pattern.throws.size)
-    :player | :way_back => none
+  position = if performance.is_in_pattern() {
+    some(performance.beat % performance.pattern.throws.size)
+  } else {
+    none
   }
 
   title = if routine is some(current) {

@@ -135,6 +135,12 @@ pub fn Performance.throw_on(self, beat: Int) -> Throw {
   Throw { height: @pattern.height_on(beat), source: if is_bridge { :bridge } else { :pattern } }
 }
 
+// Whether the booked beats and the next throw are the pattern's, whoever chose that throw.
+pub fn Performance.is_in_pattern(self) -> Bool {
+  @schedule.waits.sorted() == @pattern.schedule_on(@beat).waits
+    and @throw_on(@beat).height == @pattern.height_on(@beat)
+}
+
 pub fn Performance.step(edit self) {
   claim @schedule.waits == after_throw(old @schedule.waits, (old self).throw_on(old @beat).height)
   claim @history == old @history + [old @schedule.waits]

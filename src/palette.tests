@@ -1,3 +1,5 @@
+import colors
+
 test "no two balls share a color or a letter" {
   for ball in 0..9 {
     for other in 0..ball {
@@ -5,6 +7,14 @@ test "no two balls share a color or a letter" {
       expect ball_name(ball) != ball_name(other)
     }
   }
+}
+
+fn as_sent(ball: Ball, support: colors.ColorSupport) -> Text {
+  tui.format_runs([tui.Run { text: "●", style: ball_style(ball) }], support)
+}
+
+test "balls B and F differ on a terminal that has 16 colors" {
+  expect as_sent(1, :ansi16) != as_sent(5, :ansi16)
 }
 
 test "her throws are yellow, the way back is cyan, and a bridge is magenta" {

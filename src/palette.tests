@@ -13,8 +13,11 @@ fn as_sent(ball: Ball, support: colors.ColorSupport) -> Text {
   tui.format_runs([tui.Run { text: "●", style: ball_style(ball) }], support)
 }
 
-test "balls B and F differ on a terminal that has 16 colors" {
-  expect as_sent(1, :ansi16) != as_sent(5, :ansi16)
+test "no two balls look the same on any terminal that has colors" {
+  support = each(colors.ColorSupport.ansi16, :ansi256, :true_color)
+  for ball in 0..9 {
+    for other in 0..ball { expect as_sent(ball, support) != as_sent(other, support) }
+  }
 }
 
 test "her throws are yellow, the way back is cyan, and a bridge is magenta" {

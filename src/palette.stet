@@ -9,7 +9,8 @@ pub const muted = Style { dim: true }
 pub const good = Style { color: :green, bold: true }
 pub const alarm = Style { color: :red, bold: true }
 
-const ball_colors: [u8; 9] = [203, 178, 39, 77, 207, 208, 44, 135, 246]
+// These stay different when a terminal has only 16 colors.
+const ball_colors: [u8; 9] = [203, 178, 39, 77, 207, 130, 37, 135, 246]
 
 // Balls have letters, so that they can be told apart without their colors.
 pub fn ball_name(ball: Ball) -> Str { "ABCDEFGHI"[ball..ball + 1] }

@@ -8,6 +8,9 @@
   start of the second, as typed. So 3 to 51 and 3 to 15 have different bridges.
 - **What is "the whole routine"?** The first pattern, the bridge, the second pattern and a bridge
   back, over and over.
+- **Should a collision be marked each time that it comes round?** Only those that start in the first
+  round of the digits are red and have a cross. So for 543, beat 6 has one, but not beats 9 and 12,
+  where the same three throws collide again. Marking them all would turn most pictures red.
 - **Are there throws above 9?** No. The spec says digits, so letters are refused.
 
 ## Rules that must always hold
@@ -41,5 +44,6 @@
 - Esc on the first screen leads to the three-ball cascade.
 - The juggler is left out on a terminal that's narrower than 68 columns. On a narrow one the beats
   move closer together, so that the highest throw and its landing stay in sight down to 19 columns.
+  The heading doesn't shrink, so its end may be cut off, even if the mark is there.
 - Each ball has its own letter and color, and its arc comes down on the beat that it has booked.
 - Nothing is saved between runs.

@@ -52,11 +52,13 @@ it's put together, and those checks are proved never to fail. Its counts and its
 usual checks for overflow and for an index that's out of range.
 
 ## What's only tested
-- Reading what you type, and what each key does: pausing, speed, and stopping a rewind at beat 1.
-- Everything on the screen. The strip and the arcs are read cell by cell after generated moves, from
-  the narrowest width that fits a 9, to check that each height, letter and arc is at its beat. There
-  are also tests of the colors, of each ball's path in the juggler's hands, of the picture of a
-  collision and of the messages.
+- Reading what you type and handing it to the rules, and what each key does: pausing, speed, and
+  stopping a rewind at beat 1.
+- Everything on the screen. The strip and the arcs are read cell by cell after generated moves, to
+  check that each height, letter and arc is at its beat. The strip and a collision are checked to be
+  in sight from 19 columns up. There are also tests of the colors, of each ball's path in the
+  juggler's hands, of the heading's mark and of the messages.
+- Which collision you're told of, and the reason that's given for a refused throw.
 - Which throws are marked as yours or as a bridge, and which ball each arc belongs to.
 - That the bridge chosen among several shortest is the one that NOTES.md describes.
 

@@ -1,17 +1,7 @@
 # Notes
 
 ## Open questions about the spec
-- **What happens to the later throws when she changes one?** One throw can't change alone without a
-  collision. The toy forgets what came after it, and plans the fewest throws that rejoin the pattern
-  in time, on the beat where it would have been anyway. She can follow that plan or keep improvising.
-- **Where may a bridge leave and enter?** It runs from the end of the first pattern, as typed, to the
-  start of the second, as typed. So 3 to 51 and 3 to 15 have different bridges.
-- **What is "the whole routine"?** The first pattern, the bridge, the second pattern and a bridge
-  back, over and over.
-- **Should a collision be marked each time that it comes round?** Only those that start in the first
-  round of the digits are red and have a cross. So for 543, beat 6 has one, but not beats 9 and 12,
-  where the same three throws collide again. Marking them all would turn most pictures red.
-- **Are there throws above 9?** No. The spec says digits, so letters are refused.
+None.
 
 ## Rules that must always hold
 1. Two balls never land on the same beat.
@@ -24,26 +14,56 @@
    from one into the other, and no bridge is shorter.
 7. Whatever the toy plans for me can be juggled: a routine, or the way back after I change a throw.
    No way back is shorter.
+8. A routine is offered exactly when it's well written, no pattern collides and all have the same
+   number of balls. Then it can be juggled forever.
+9. It has each of my patterns, in my order, for exactly its number of whole rounds, with only bridges
+   between them.
+10. In a routine from `r`, no other choice of starts and bridges has fewer bridge throws.
 
 ## Other rules that a player would notice
 - A pattern starts already in the air, as if it had always been going. Beat 1 is as far as she can
   rewind.
 - A pattern may be of any length, and spaces in it are ignored. `0` is a pattern with no balls.
+- There are no throws above 9, so letters are refused.
 - A 0 is a beat with an empty hand. It's the only throw then, and a ball that would land on a
   pattern's 0 counts as a collision.
 - Digits that collide are drawn, but can't be juggled. The words name the throws that land on the
   earliest beat that has a collision, and the picture has those in sight.
+- A collision is marked only once: those that start in the first round of the digits are red and have
+  a cross. So for 543, beat 6 has one, but not beats 9 and 12.
+- Changing a throw forgets the later ones. The toy plans the fewest throws that rejoin the pattern in
+  time, on the beat where it would have been anyway. She can follow that plan or keep improvising.
 - Rewinding keeps the later throws, and so does throwing the height that was already planned.
 - The heading marks her place while the booked beats and the next throw are the pattern's, even if
   she typed that throw herself.
 - Stepping, rewinding, throwing or opening a form pauses the playing. A new pattern starts paused, and
   a new routine starts playing.
-- A routine repeats each pattern at least twice, and for at least 8 beats.
+- `b` joins two patterns exactly as typed, from the end of one to the start of the other. So 3 to 51
+  and 3 to 15 have different bridges.
+- Every routine bridges from its last pattern back to its first, and loops.
+- `r` takes two or more patterns with commas between them. Each may end in `x` and a count of rounds
+  from 1 to 99. Spaces are ignored even inside a count, and so are its leading zeros. `X` and `×`
+  are refused, like any other character that isn't a digit.
+- With no count, a routine repeats a pattern at least twice, and for at least 8 beats.
+- `r` may start each pattern on any of its digits, and shows it that way everywhere but in the field.
+  Each bridge is the one that `b` gives for the patterns as shown. If several choices have the fewest
+  bridge throws, the first pattern starts on the earliest digit that it can, then the second, and so on.
+- `r` names the first of these that's wrong: the leftmost bad entry (its digits before its count), one
+  entry alone, or the leftmost entry whose number of balls isn't the first's.
+- `r` opens with the last routine that she performed from it, as she typed it, whatever she has
+  juggled since. ↑ and ↓ do nothing there, since a suggestion would replace the whole routine.
+- `r` writes the routine out with long patterns cut short, as in the heading. If it has too many lines
+  for the screen, it ends in `…`, so that the preview's strip and the message stay in sight.
+- A routine's preview is of the moment when its first pattern ends.
+- During a routine, `b` offers its last pattern, as shown, for From.
 - Where several bridges are shortest, each throw is the lowest that goes straight to a beat that the
   next pattern needs, or if there's none, the lowest that's free.
 - Esc on the first screen leads to the three-ball cascade.
 - The juggler is left out on a terminal that's narrower than 68 columns. On a narrow one the beats
   move closer together, so that the highest throw and its landing stay in sight down to 19 columns.
-  The heading doesn't shrink, so its end may be cut off, even if the mark is there.
+  A single pattern's heading doesn't shrink, so its end may be cut off, even if the mark is there.
+- From 40 columns up, a routine's heading keeps the current part in sight, then as many later parts as
+  fit, and then earlier ones, with `…` on each side where parts are left out. While she's off the
+  pattern, that's the part where she would have been.
 - Each ball has its own letter and color, and its arc comes down on the beat that it has booked.
 - Nothing is saved between runs.

@@ -56,7 +56,8 @@ pub fn App.perform(edit self, take routine: Routine) {
 
 // The pattern that she's likeliest to want a bridge from.
 pub fn App.latest_pattern(self) -> Pattern {
-  if @routine is some(routine) { routine.second } else { @performance.pattern }
+  routine = @routine else return @performance.pattern
+  routine.entries[routine.entries.size - 1].pattern
 }
 
 pub fn App.is_moving(self) -> Bool { @is_playing or @lag != 0 }

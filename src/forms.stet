@@ -65,8 +65,8 @@ pub fn ask_for_bridge(edit from: Text, edit to: Text) -> Routine? {
   for _ in 0..routine.sections()[0].beats() { performance.step() }
 
   preview(performance)
-  message = "Bridge there: {bridge_text(routine.there)}. Bridge back: {bridge_text(routine.back)}."
-  footer.show(message, palette.good, keys)
+  (there, back) = (bridge_text(routine.bridges[0]), bridge_text(routine.bridges[1]))
+  footer.show("Bridge there: {there}. Bridge back: {back}.", palette.good, keys)
   if is_entered { routine } else { none }
 }
 

@@ -1,4 +1,4 @@
-// A routine goes round two patterns, with a bridge from each into the other.
+// A routine goes round several patterns, with a bridge from each into the next.
 part routine_lemmas
 
 import ./bridge { leads }
@@ -11,16 +11,52 @@ import ./schedule { Height, after_throw }
 const min_beats = 8
 const min_rounds = 2
 
+pub type Rounds = Int where 1 <= it <= 99
+
+// A pattern, and how many times in a row it's juggled.
+pub data Entry { pattern: Pattern, rounds: Rounds }
+
 pub type Routine {
-  pub readonly first: Pattern,
-  pub readonly there: List<Height>,
-  pub readonly second: Pattern,
-  pub readonly back: List<Height>,
+  pub readonly entries: List<Entry>,
+  // The throws that follow each entry. The last bridge leads back to the first entry.
+  pub readonly bridges: List<List<Height>>,
 }
+  claim @entries.size >= 2 and @bridges.size == @entries.size
   // Bridges are only between patterns with the same number of balls, and they do lead there.
-  claim @first.ball_count() == @second.ball_count()
-  claim leads(@first.schedule_on(0).waits, @there, @second.schedule_on(0).waits)
-  claim leads(@second.schedule_on(0).waits, @back, @first.schedule_on(0).waits)
+  claim have_same_balls(@entries)
+  claim are_joined(@entries, @bridges)
+
+pub spec fn have_same_balls(entries: [Entry]) -> Bool {
+  every at in 0..entries.size {
+    entries[at].pattern.ball_count() == entries[0].pattern.ball_count()
+  }
+}
+
+// The position that follows this one, in a loop of this size.
+pub spec fn next_in_loop(at: Int, size: Int) -> Int {
+  if at + 1 == size { 0 } else { at + 1 }
+}
+
+// Whether each bridge leads from the end of its entry into the start of the next.
+pub spec fn are_joined(entries: [Entry], bridges: [List<Height>]) -> Bool {
+  bridges.size == entries.size and every at in 0..entries.size {
+    leads(
+      entries[at].pattern.schedule_on(0).waits,
+      bridges[at],
+      entries[next_in_loop(at, entries.size)].pattern.schedule_on(0).waits,
+    )
+  }
+}
+
+// Whether each bridge is the one that's offered for its two patterns alone.
+pub spec fn has_shortest_bridges(routine: Routine) -> Bool {
+  every at in 0..routine.entries.size {
+    bridge.shortest(
+      routine.entries[at].pattern.schedule_on(0),
+      routine.entries[next_in_loop(at, routine.entries.size)].pattern.schedule_on(0),
+    ) == routine.bridges[at]
+  }
+}
 
 pub data Section { throws: List<Height>, rounds: Size, is_bridge: Bool }
 
@@ -39,45 +75,63 @@ spec fn played(sections: [Section]) -> [Int] {
   played(sections[..sections.size - 1]) + in_rounds(last.throws, last.rounds)
 }
 
-// The first pattern, the bridge, the second pattern and the bridge back.
-spec fn in_order(routine: Routine, first_rounds: Int, second_rounds: Int) -> [Int] {
-  in_rounds(routine.first.throws, first_rounds)
-    + routine.there
-    + in_rounds(routine.second.throws, second_rounds)
-    + routine.back
+// The throws of the first `count` entries: each one's whole rounds, and then its bridge.
+spec fn in_order(routine: Routine, count: Int) -> [Int] {
+  if count <= 0 or count > routine.entries.size { return [] }
+
+  entry = routine.entries[count - 1]
+  in_order(routine, count - 1)
+    + in_rounds(entry.pattern.throws, entry.rounds)
+    + routine.bridges[count - 1]
+}
+
+// Joins the patterns exactly as they're given. Returns none if their numbers of balls differ.
+pub fn Routine.through(entries: [Entry]) -> Routine? {
+  require entries.size >= 2
+  claim (result is not none) == have_same_balls(entries)
+  claim if result is some(routine) { routine.entries == entries and has_shortest_bridges(routine) }
+
+  var bridges = List<List<Height>>()
+  for at, entry in entries {
+    next = entries[(at + 1) % entries.size]
+    bridges.push(try bridge.shortest(entry.pattern.schedule_on(0), next.pattern.schedule_on(0)))
+  }
+
+  Routine { entries, bridges }
 }
 
 // Returns none if the patterns have different numbers of balls.
-pub fn Routine.between(take first: Pattern, take second: Pattern) -> Routine? {
-  claim (result is not none) == ((old first).ball_count() == (old second).ball_count())
+pub fn Routine.between(first: Pattern, second: Pattern) -> Routine? {
+  claim (result is not none) == (first.ball_count() == second.ball_count())
   claim if result is some(routine) {
-    routine.first == old first
-      and routine.second == old second
-      and bridge.shortest(routine.first.schedule_on(0), routine.second.schedule_on(0))
-        == routine.there
-      and bridge.shortest(routine.second.schedule_on(0), routine.first.schedule_on(0))
-        == routine.back
+    routine.entries.map(entry => entry.pattern) == [first, second]
+      and routine.entries.all(entry => entry.rounds == usual_rounds(entry.pattern))
+      and has_shortest_bridges(routine)
   }
 
-  there = try bridge.shortest(first.schedule_on(0), second.schedule_on(0))
-  back = try bridge.shortest(second.schedule_on(0), first.schedule_on(0))
-  Routine { first, there, second, back }
+  Routine.through([
+    Entry { pattern: first, rounds: usual_rounds(first) },
+    Entry { pattern: second, rounds: usual_rounds(second) },
+  ])
 }
 
 // Returns the parts in order, without a bridge that needs no throws.
 pub fn Routine.sections(self) -> List<Section> {
-  claim played(result) == in_order(self, rounds_of(@first), rounds_of(@second))
+  claim played(result) == in_order(self, @entries.size)
 
-  parts = [repeated(@first), once(@there), repeated(@second), once(@back)]
-  proof empty_sections_add_nothing(parts)
-  prove played(parts) == in_order(self, rounds_of(@first), rounds_of(@second)) by {
-    unfold played(parts) 5
+  var sections = List<Section>()
+  for at, entry in @entries {
+    invariant played(sections) == in_order(self, at)
+
+    sections.push(repeated(entry))
+    if not @bridges[at].is_empty() { sections.push(once(@bridges[at])) }
   }
 
-  parts.filter(part => part.beats() > 0)
+  sections
 }
 
-fn rounds_of(pattern: Pattern) -> Size {
+// How often a pattern is repeated if she gives no count.
+pub fn usual_rounds(pattern: Pattern) -> Rounds {
   // A routine repeats each pattern at least twice, and for at least 8 beats.
   claim result >= 2 and result * pattern.throws.size >= 8
 
@@ -87,15 +141,15 @@ fn rounds_of(pattern: Pattern) -> Size {
   max(min_rounds, min_beats.ceil_div(pattern.throws.size))
 }
 
-fn repeated(pattern: Pattern) -> Section {
-  Section { throws: pattern.throws, rounds: rounds_of(pattern), is_bridge: false }
+fn repeated(entry: Entry) -> Section {
+  Section { throws: entry.pattern.throws, rounds: entry.rounds, is_bridge: false }
 }
 
 fn once(throws: [Height]) -> Section { Section { throws, rounds: 1, is_bridge: true } }
 
 // The routine ends as it began, so it's one long pattern.
 pub fn Routine.as_pattern(self) -> Pattern {
-  claim result.throws == in_order(self, rounds_of(@first), rounds_of(@second))
+  claim result.throws == in_order(self, @entries.size)
 
   // Its throws never collide, so the panic below can't be reached.
   claim never panics
@@ -110,7 +164,7 @@ pub fn Routine.as_pattern(self) -> Pattern {
     }
   }
 
-  proof routine_never_collides(self, rounds_of(@first), rounds_of(@second), throws)
+  proof routine_never_collides(self, throws)
   Pattern.new(throws) catch _ { panic("a routine's bridges lead where they should") }
 }
 

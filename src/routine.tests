@@ -75,3 +75,20 @@ test "every throw of a longer bridge is marked" {
   expect digits(routine.bridge_positions().map(at => throws[at])) == "678" + "450"
   expect routine.bridge_positions() == [8, 9, 10, 19, 20, 21]
 }
+
+fn through(typed: [(Str, Rounds)]) -> Routine? {
+  Routine.through(typed.map(((text, rounds)) => Entry { pattern: Pattern.parse(text), rounds }))
+}
+
+test "a routine has each of several patterns for its own number of rounds" {
+  routine = through([("3", 4), ("51", 3), ("441", 2)]) else panic("all have 3 balls")
+  expect digits(routine.as_pattern().throws) == "3333" + "4" + "515151" + "2" + "441441"
+  expect routine.bridge_positions() == [4, 11]
+}
+
+test "a routine may be over before its balls come down" {
+  routine = through([("9", 1), ("9", 1)]) else panic("both have 9 balls")
+  expect digits(routine.as_pattern().throws) == "99"
+}
+
+expect through([("3", 1), ("51", 1), ("4", 1)]) is none

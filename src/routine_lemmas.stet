@@ -15,61 +15,61 @@ proof fn rest_of_round_leads(pattern: Pattern, waits: [Int], start: [Int], at: I
   }
 }
 
-proof fn rounds_lead_back(pattern: Pattern, start: [Int], rounds: Int) {
-  require are_waits_on(start, pattern.throws, 0)
-  claim leads(start, in_rounds(pattern.throws, rounds), start)
+proof fn rounds_lead_back(start: [Int], throws: [Int], rounds: Int) {
+  require leads(start, throws, start)
+  claim leads(start, in_rounds(throws, rounds), start)
 
   if rounds > 0 {
-    rounds_lead_back(pattern, start, rounds - 1)
-    rest_of_round_leads(pattern, start, start, 0)
-    bridge.leads_on(start, in_rounds(pattern.throws, rounds - 1), start, pattern.throws, start)
+    rounds_lead_back(start, throws, rounds - 1)
+    bridge.leads_on(start, in_rounds(throws, rounds - 1), start, throws, start)
   }
 }
 
-// With nine throws or more, a throw can only meet one of the same round or the next.
+proof fn rounds_are_alike(throws: [Int], rounds: Int, beat: Int) {
+  require throws.size > 0, 0 <= beat < throws.size * rounds
+  claim beat + in_rounds(throws, rounds)[beat] == landing(throws, beat)
+
+  if beat < throws.size * (rounds - 1) { rounds_are_alike(throws, rounds - 1, beat) }
+}
+
+// However short the loop is, ten rounds of it have every throw that one of the first could meet.
 proof fn loop_never_collides(waits: [Int], throws: [Int]) {
-  require leads(waits, throws, waits), throws.size >= 9
+  require leads(waits, throws, waits), throws.size > 0
   claim never_collides(throws)
 
+  rounds_lead_back(waits, throws, 10)
   prove every first in 0..throws.size, second in first + 1..first + 10 {
     landing(throws, first) != landing(throws, second)
   } by {
-    if second < throws.size {
-      bridge.land_apart(waits, throws, waits, first, second)
-    } else {
-      bridge.lands_clear(waits, throws, waits, first)
-      bridge.lands_clear(waits, throws, waits, second - throws.size)
-    }
+    bridge.land_apart(waits, in_rounds(throws, 10), waits, first, second)
+    rounds_are_alike(throws, 10, first)
+    rounds_are_alike(throws, 10, second)
   }
 }
 
-proof fn routine_never_collides(
-  routine: Routine,
-  first_rounds: Int,
-  second_rounds: Int,
-  throws: [Int],
-) {
-  require throws == in_order(routine, first_rounds, second_rounds), throws.size >= 9
-  claim never_collides(throws)
+proof fn entries_lead_on(routine: Routine, at: Int) {
+  require 0 <= at < routine.entries.size
 
-  spec from = routine.first.schedule_on(0).waits
-  spec to = routine.second.schedule_on(0).waits
-  spec first = in_rounds(routine.first.throws, first_rounds)
-  spec second = in_rounds(routine.second.throws, second_rounds)
+  spec home = routine.entries[0].pattern.schedule_on(0).waits
+  spec to = routine.entries[next_in_loop(at, routine.entries.size)].pattern.schedule_on(0).waits
+  claim leads(home, in_order(routine, at + 1), to)
 
-  // The first pattern ends as it began, and the bridge leads on to the second.
-  rounds_lead_back(routine.first, from, first_rounds)
-  bridge.leads_on(from, first, from, routine.there, to)
+  spec entry = routine.entries[at]
+  spec from = entry.pattern.schedule_on(0).waits
+  spec rounds = in_rounds(entry.pattern.throws, entry.rounds)
+  if at > 0 { entries_lead_on(routine, at - 1) }
 
-  // The second does too, and the bridge back closes the loop.
-  rounds_lead_back(routine.second, to, second_rounds)
-  bridge.leads_on(from, first + routine.there, to, second, to)
-  bridge.leads_on(from, first + routine.there + second, to, routine.back, from)
-  loop_never_collides(from, throws)
+  // The pattern ends as it began, and its bridge leads on to the next.
+  rest_of_round_leads(entry.pattern, from, from, 0)
+  rounds_lead_back(from, entry.pattern.throws, entry.rounds)
+  bridge.leads_on(home, in_order(routine, at), from, rounds, from)
+  bridge.leads_on(home, in_order(routine, at) + rounds, from, routine.bridges[at], to)
 }
 
-proof fn empty_sections_add_nothing(sections: [Section]) {
-  claim played(sections.filter(part => part.throws.size * part.rounds > 0)) == played(sections)
+proof fn routine_never_collides(routine: Routine, throws: [Int]) {
+  require throws == in_order(routine, routine.entries.size)
+  claim throws.size > 0 and never_collides(throws)
 
-  if sections.size > 0 { empty_sections_add_nothing(sections[..sections.size - 1]) }
+  entries_lead_on(routine, routine.entries.size - 1)
+  loop_never_collides(routine.entries[0].pattern.schedule_on(0).waits, throws)
 }

@@ -6,6 +6,7 @@ import ./pattern {
   Pattern, are_waits_on, landing, never_collides, rounds_start_alike, waits_move_on,
 }
 import ./schedule { Height, after_throw }
+import ./tour { next_in_loop }
 
 // A pattern is repeated until it has lasted this long, so that the eye can pick it up.
 const min_beats = 8
@@ -30,11 +31,6 @@ pub spec fn have_same_balls(entries: [Entry]) -> Bool {
   every at in 0..entries.size {
     entries[at].pattern.ball_count() == entries[0].pattern.ball_count()
   }
-}
-
-// The position that follows this one, in a loop of this size.
-pub spec fn next_in_loop(at: Int, size: Int) -> Int {
-  if at + 1 == size { 0 } else { at + 1 }
 }
 
 // Whether each bridge leads from the end of its entry into the start of the next.

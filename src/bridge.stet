@@ -72,6 +72,18 @@ fn first_throw(from: Schedule, goal: Schedule, beats: Size) -> Height {
   panic("some throw always helps")
 }
 
+// How many throws the shortest bridge has, if the numbers of balls are the same.
+pub fn least_length(from: Schedule, goal: Schedule) -> Size {
+  claim result <= 9 and late_balls_fit(from.waits, goal.waits, result)
+  claim every beats in 0..result { not late_balls_fit(from.waits, goal.waits, beats) }
+  claim never panics
+  claim terminates
+
+  var beats = 0
+  while not can_reach(from, goal, beats) { beats += 1 }
+  beats
+}
+
 // Returns the shortest bridge, or none if the numbers of balls differ.
 pub fn shortest(from: Schedule, goal: Schedule) -> List<Height>? {
   claim (result is not none) == (from.ball_count() == goal.ball_count())
@@ -81,10 +93,7 @@ pub fn shortest(from: Schedule, goal: Schedule) -> List<Height>? {
   }
 
   if from.ball_count() != goal.ball_count() { return none }
-
-  var beats = 0
-  while not can_reach(from, goal, beats) { beats += 1 }
-  of_length(from, goal, beats)
+  of_length(from, goal, least_length(from, goal))
 }
 
 pub proof fn no_bridge_is_shorter(from: Schedule, goal: Schedule, other: [Height]) {

@@ -10,6 +10,18 @@ pub type Choice = Int where 0 <= it < 10
 
 pub const samples = ["0", "1", "3", "51", "504", "97531", "900", "9", "88441", "123456789"]
 
+// Returns every pattern that has up to this many digits.
+pub fn short_patterns(max_size: Size) -> List<Pattern> {
+  var patterns = List<Pattern>()
+  for size in 1..=max_size {
+    for number in 0..10.pow(size) {
+      patterns.push(Pattern.parse(number.zero_pad(size)) catch _ { continue })
+    }
+  }
+
+  patterns
+}
+
 pub fn performing(text: Str) -> Performance { Performance.new(Pattern.parse(text)) }
 
 // Moves that aren't allowed are left out.

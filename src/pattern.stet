@@ -101,6 +101,14 @@ pub fn Pattern.parse(text: Str) -> Pattern {
   Pattern.new(throws)
 }
 
+// Returns the same pattern, written from another of its digits. The first is digit 0.
+pub fn Pattern.starting_on(self, digit: Size) -> Pattern {
+  require digit < @throws.size
+  claim result.throws == @throws[digit..] + @throws[..digit]
+
+  Pattern { throws: @throws[digit..] + @throws[..digit] }
+}
+
 pub fn digits(throws: [Height]) -> Text { throws.map(height => "{height}").join("") }
 
 pub fn Pattern.height_on(self, beat: Int) -> Height { height_on(@throws, beat) }

@@ -64,3 +64,7 @@ test "only digits and spaces are read" {
     }
   }
 }
+
+expect Pattern.parse("441").starting_on(0).throws == [4, 4, 1]
+expect Pattern.parse("441").starting_on(1).throws == [4, 1, 4]
+expect Pattern.parse("441").starting_on(2).throws == [1, 4, 4]

@@ -1,3 +1,4 @@
+import ./helpers { short_patterns }
 import ./pattern { digits }
 import ./performance { Performance }
 
@@ -21,13 +22,7 @@ test "patterns that start alike need no bridge" {
 expect between("3", "4") is none
 
 test "any two short patterns have a routine just if their averages agree, and it can be juggled" {
-  var patterns = List<Pattern>()
-  for size in 1..=3 {
-    for number in 0..10.pow(size) {
-      patterns.push(Pattern.parse(number.zero_pad(size)) catch _ { continue })
-    }
-  }
-
+  patterns = short_patterns(3)
   for first in patterns {
     for second in patterns {
       found = Routine.between(first, second)

@@ -1,0 +1,74 @@
+// Chooses the digit that each pattern of a routine starts on, to need the fewest bridge throws.
+import ./bridge
+import ./pattern { Pattern }
+import ./routine { Entry, Routine, are_joined, has_shortest_bridges, have_same_balls }
+import ./schedule { Height, Schedule }
+import ./tour { Costs }
+
+// A digit that a pattern may start on, and where the balls are just before it.
+data Start { digit: Size, schedule: Schedule }
+
+// Whether these are the typed patterns, in order and with their rounds, each from any of its
+// digits.
+spec fn are_turns_of(entries: [Entry], typed: [Entry]) -> Bool {
+  entries.size == typed.size and every at in 0..typed.size {
+    entries[at].rounds == typed[at].rounds
+      and is_turn_of(entries[at].pattern.throws, typed[at].pattern.throws)
+  }
+}
+
+spec fn is_turn_of(throws: [Int], typed: [Int]) -> Bool {
+  any digit in 0..typed.size { throws == typed[digit..] + typed[..digit] }
+}
+
+// Returns none if the patterns have different numbers of balls.
+pub fn best_routine(typed: [Entry]) -> Routine? {
+  require typed.size >= 2
+  claim (result is not none) == have_same_balls(typed)
+  claim if result is some(routine) {
+    are_turns_of(routine.entries, typed) and has_shortest_bridges(routine)
+  }
+
+  // No other choice of starts and bridges has fewer bridge throws.
+  claim if result is some(routine) {
+    every entries: List<Entry>, bridges: List<List<Height>> {
+      if are_turns_of(entries, typed) and are_joined(entries, bridges) {
+        routine.bridges.sum(throws => throws.size) <= bridges.sum(throws => throws.size)
+      }
+    }
+  }
+
+  if first_odd_one(typed) is not none { return none }
+
+  starts = typed.map(entry => starts_of(entry.pattern))
+  chosen = tour.cheapest(
+    List.filled_by(starts.size, at => bridge_lengths(starts[at], starts[(at + 1) % starts.size]))
+  )
+  Routine.through(List.filled_by(typed.size, at => Entry {
+    pattern: typed[at].pattern.starting_on(starts[at][chosen[at]].digit),
+    rounds: typed[at].rounds,
+  }))
+}
+
+// Returns the position of the first entry whose number of balls isn't the first entry's.
+pub fn first_odd_one(entries: [Entry]) -> Size? {
+  entries.find_where(entry => entry.pattern.ball_count() != entries[0].pattern.ball_count())
+}
+
+// Digits that have the same beats booked get the same bridges, and the earliest would win the tie.
+// So only that one is kept, and there are 126 at most, however long the pattern is.
+fn starts_of(pattern: Pattern) -> List<Start> {
+  var starts = List<Start>()
+  for digit in 0..pattern.throws.size {
+    schedule = pattern.schedule_on(digit)
+    if not starts.any(start => start.schedule == schedule) {
+      starts.push(Start { digit, schedule })
+    }
+  }
+
+  starts
+}
+
+fn bridge_lengths(from: [Start], to: [Start]) -> Costs {
+  from.map(start => to.map(goal => u8(bridge.least_length(start.schedule, goal.schedule))))
+}

@@ -1,0 +1,39 @@
+import ./pattern { digits }
+
+fn entries_in(text: Str) -> Text {
+  read_routine(text).entries.map(entry => "{digits(entry.pattern.throws)}x{entry.rounds}").join(" ")
+}
+
+test entries_in {
+  "3x4, 15x3, 441x2"      => "3x4 51x3 441x2"
+  "3,15,441,44135313"     => "3x8 51x4 441x3 44135313x2"
+  "3x1, 3x99, 3"          => "3x1 3x99 3x8"
+  " 4 4 1 x 1 2 , 3 x 2 " => "441x12 3x2"
+  "3x04, 3x0099"          => "3x4 3x99"
+}
+
+test "a count is a number from 1 to 99, and nothing else" {
+  count = each("0", "00", "100", "1 0 0", "", " ", "+4", "-4", "4x2", "x", "1_0", "1.0", "٣")
+  expect read_routine("3x{count}, 51") fails :bad_count(0)
+}
+
+expect read_routine("3, 51x{"9".repeat(30)}") fails :bad_count(1)
+
+test "an entry needs digits, and only an x can follow them" {
+  expect read_routine("") fails :bad_pattern(0, :empty)
+  expect read_routine("x4, 3") fails :bad_pattern(0, :empty)
+  expect read_routine("3, , 51") fails :bad_pattern(1, :empty)
+  expect read_routine("3, 51,") fails :bad_pattern(2, :empty)
+  expect read_routine("3X4, 51") fails :bad_pattern(0, :not_a_digit('X'))
+  expect read_routine("3, 51×4") fails :bad_pattern(1, :not_a_digit('×'))
+}
+
+test "the leftmost bad entry comes first, and its digits before its count" {
+  expect read_routine("3x0, 543") fails :bad_count(0)
+  expect read_routine("4, 3, 543x0") fails :bad_pattern(2, :collides(_, _))
+  expect read_routine("3x0") fails :bad_count(0)
+}
+
+expect read_routine("3x4") fails :alone
+expect read_routine("3, 51, 4, 5") fails :other_balls(2, 4, 3)
+expect read_routine("4, 3, 3") fails :other_balls(1, 3, 4)

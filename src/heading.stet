@@ -5,7 +5,7 @@ import ./palette { muted, strong }
 import ./pattern { digits }
 import ./performance { Performance }
 import ./repertoire
-import ./routine { Routine }
+import ./routine { Routine, Section }
 
 // In a routine, a longer pattern is cut short, to keep the bridges in sight.
 const max_section_width = 14
@@ -13,22 +13,25 @@ const max_section_width = 14
 // A pattern by itself is shown this many digits at a time.
 const page_size = 50
 
+const arrow = Run { text: " → ", style: muted }
+const ellipsis = Run { text: "…", style: muted }
+
 pub fn show(performance: Performance, routine: Routine?) {
   // There's no mark while she has left the pattern.
-  position = if performance.is_in_pattern() {
-    some(performance.beat % performance.pattern.throws.size)
-  } else {
-    none
-  }
-
-  title = if routine is some(current) {
-    routine_title(current, position)
-  } else {
-    pattern_title(performance, is_marked: position is not none)
-  }
+  is_marked = performance.is_in_pattern()
+  position = performance.beat % performance.pattern.throws.size
 
   ui.row(gap: 2, () => {
-    ui.styled_text(title, wraps: false, width: :fill)
+    ui.with_size(height: :fixed(1), (columns, _) => {
+      title = if routine is some(current) {
+        routine_title(current, position, is_marked, columns)
+      } else {
+        pattern_title(performance, is_marked)
+      }
+
+      ui.styled_text(title, wraps: false)
+    })
+
     ui.label(performance.schedule.ball_count().with_noun("ball", "balls"))
   })
 }
@@ -47,18 +50,45 @@ fn pattern_title(performance: Performance, is_marked: Bool) -> List<Run> {
   ]
 }
 
-fn routine_title(routine: Routine, position: Int?) -> List<Run> {
-  var runs = List<Run>(), start = 0
-  for section in routine.sections() {
-    throws = tui.truncate(digits(section.throws), max_section_width)
-    text = if section.is_bridge { "bridge {throws}" } else { "{throws} ×{section.rounds}" }
-    style = if section.is_bridge { palette.source_style(:bridge) } else { strong }
-    is_current = position is some(at) and start <= at < start + section.beats()
+// Shows the current part, then as many later parts as fit, and then earlier ones.
+fn routine_title(routine: Routine, position: Int, is_marked: Bool, columns: Size) -> List<Run> {
+  sections = routine.sections()
+  current = section_at(sections, position)
+  var parts = sections.map(section => part_of(section))
+  parts[current].style.reverse = is_marked
 
-    if start > 0 { runs.push(Run { text: " → ", style: muted }) }
-    runs.push(Run { text, style: Style { ..style, reverse: is_current } })
-    start += section.beats()
+  var start = current, end = current + 1
+  while end < parts.size and width(excerpt(parts, start, end + 1)) <= columns { end += 1 }
+  while start > 0 and width(excerpt(parts, start - 1, end)) <= columns { start -= 1 }
+  excerpt(parts, start, end)
+}
+
+fn section_at(sections: [Section], position: Int) -> Size {
+  var end = 0
+  for at, section in sections {
+    end += section.beats()
+    if position < end { return at }
   }
 
+  panic("each of a routine's throws is in a section")
+}
+
+fn part_of(section: Section) -> Run {
+  throws = tui.truncate(digits(section.throws), max_section_width)
+  if section.is_bridge {
+    Run { text: "bridge {throws}", style: palette.source_style(:bridge) }
+  } else {
+    Run { text: "{throws} ×{section.rounds}", style: strong }
+  }
+}
+
+// Joins some of the parts, with an ellipsis on each side where others are left out.
+fn excerpt(parts: [Run], start: Int, end: Int) -> List<Run> {
+  var runs: List<Run> = if start > 0 { [ellipsis, arrow, parts[start]] } else { [parts[start]] }
+  for part in parts[start + 1..end] { runs.extend([arrow, part]) }
+
+  if end < parts.size { runs.extend([arrow, ellipsis]) }
   runs
 }
+
+fn width(runs: [Run]) -> Int { runs.sum(run => run.text.char_count()) }

@@ -1,0 +1,65 @@
+import extra/tui { Frame }
+import ./notation { read_routine }
+
+const six_patterns = "3, 441, 51, 531, 50505, 801"
+
+fn drawn(performance: Performance, routine: Routine, columns: Size) -> Frame {
+  // The screen has a margin on each side.
+  var session = ui.Session.new((columns - 2, 1))
+  session.render((edit provider) => with ui.View = edit provider { show(performance, routine) })
+}
+
+// Returns the heading without the count of balls, and with brackets round what's marked.
+fn title_of(frame: Frame) -> Text {
+  line =
+    frame.runs()[0].map(run => if run.style.reverse { "[{run.text}]" } else { run.text }).join("")
+  (line.trim_end().strip_suffix("  3 balls") else panic("{line} has no count")).trim_end()
+}
+
+fn title_on(text: Str, beat: Size, columns: Size) -> Text {
+  routine = read_routine(text)
+  var performance = Performance.of_routine(routine)
+  for _ in 1..beat { performance.step() }
+
+  title_of(drawn(performance, routine, columns))
+}
+
+test "a routine that doesn't fit keeps its current part in sight" {
+  expect title_on(six_patterns, 58, 80)
+    == "… → 531 ×3 → bridge 4 → 55050 ×2 → bridge 6 → 801 ×3 → [bridge 302]"
+  expect title_on(six_patterns, 58, 40) == "… → 801 ×3 → [bridge 302]"
+  expect title_on(six_patterns, 61, 80)
+    == "[3 ×8] → 441 ×3 → bridge 4 → 51 ×4 → bridge 2 → 531 ×3 → bridge 4 → …"
+  expect title_on(six_patterns, 61, 40) == "[3 ×8] → 441 ×3 → bridge 4 → …"
+  expect title_on(six_patterns, 19, 40) == "… → [51 ×4] → bridge 2 → …"
+}
+
+test "while she's off the pattern, it shows where she would have been, with no mark" {
+  routine = read_routine(six_patterns)
+  var performance = Performance.of_routine(routine)
+  for _ in 0..19 { performance.step() }
+
+  performance.throw(9)
+  expect title_of(drawn(performance, routine, 40)) == "… → 51 ×4 → bridge 2 → …"
+}
+
+test "from 40 columns up, parts are whole, and an ellipsis stands just where some are left out" {
+  routine = read_routine(each("3, 15", six_patterns, "51x1, {"441".repeat(5)}x10, 801x1"))
+  parts = routine.sections().map(section => part_of(section).text)
+  var performance = Performance.of_routine(routine)
+  for current, section in routine.sections() {
+    for columns in 40..=130 {
+      shown = title_of(drawn(performance, routine, columns)).split_text(" → ").map(part => "{part}")
+      kept = shown.filter(part => part != "…")
+      start = current - (kept.find("[{parts[current]}]") else panic("{shown} has no mark"))
+      end = start + kept.size
+
+      expect kept.map(part => part.replace("[", "").replace("]", "")) == parts[start..end]
+      expect (shown.first() == "…") == (start > 0) and (shown.last() == "…") == (end < parts.size)
+      fits = " {parts.join(" → ")}  3 balls ".char_count() <= columns
+      expect (kept.size == parts.size) == fits
+    }
+
+    for _ in 0..section.beats() { performance.step() }
+  }
+}

@@ -2,11 +2,17 @@
 import extra/term_ui as ui
 import extra/tui { Run, Style }
 import ./palette { muted, strong }
+import ./wrapping
 
 pub fn show(message: Str, style: Style, keys: [(Str, Str)]) {
   ui.separator()
   ui.text(message, style: style)
-  ui.styled_text(keys.flat_map(((key, action)) => {
+
+  phrases: List<List<Run>> = keys.map(((key, action)) => {
     [Run { text: key, style: strong }, Run { text: " {action}  ", style: muted }]
-  }))
+  })
+
+  ui.with_size(height: :fit, (columns, _) => {
+    for line in wrapping.lines_of(phrases, columns) { ui.styled_text(line) }
+  })
 }

@@ -289,6 +289,13 @@ test "a narrow terminal shows where a collision lands" {
   expect toy.press("98").contains("╳")
 }
 
+test "a key stays beside its action when the key help wraps" {
+  var toy = juggling("3")
+  toy.session.resize((each(19..=80), 24))
+  screen = toy.screen()
+  for (key, action) in key_help { expect screen.contains("{key} {action}") }
+}
+
 test "beat 999 doesn't run into beat 1000" {
   var toy = juggling("3")
   for _ in 0..995 { toy.app.step() }

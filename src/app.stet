@@ -13,7 +13,7 @@ const tempos = [40, 60, 90, 120, 160, 210, 280]
 type Tempo = Int where 0 <= it < tempos.size
 
 // A screen for typing, with what has been typed on it.
-pub type Form = pattern(Text) | bridge(from: Text, to: Text)
+pub type Form = pattern(Text) | bridge(from: Text, to: Text) | routine(Text)
 
 pub type App {
   // While a form is open, it hides the performance.
@@ -21,6 +21,8 @@ pub type App {
   pub readonly performance: Performance,
   // The routine that's being performed, if it isn't a single pattern.
   pub readonly routine: Routine? = none,
+  // The last routine that she performed from its form, as she typed it.
+  pub readonly typed_routine: Text = "",
   pub readonly is_playing: Bool = false,
   // The height that she just tried, if it wasn't free.
   pub readonly refused: (Height, Refusal)? = none,
@@ -42,13 +44,16 @@ pub fn App.open(edit self, take form: Form) {
 }
 
 pub fn App.juggle(edit self, take pattern: Pattern) {
-  self = App { performance: Performance.new(pattern), tempo: @tempo }
+  self = App { performance: Performance.new(pattern), typed_routine: @typed_routine, tempo: @tempo }
 }
 
 pub fn App.perform(edit self, take routine: Routine) {
+  if @form is some(:routine(typed)) { @typed_routine = typed }
+
   self = App {
     performance: Performance.of_routine(routine),
     routine,
+    typed_routine: @typed_routine,
     is_playing: true,
     tempo: @tempo,
   }

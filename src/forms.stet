@@ -1,8 +1,10 @@
 // The screens on which the player types patterns. Each shows what it would do as she types.
 import extra/term_ui as ui
-import extra/tui { Run }
+import extra/tui { Run, Style }
 import ./collision
 import ./footer
+import ./heading
+import ./notation { Mistake, read_routine }
 import ./palette { muted, strong }
 import ./pattern { Pattern, Problem, digits }
 import ./performance { Performance }
@@ -10,6 +12,7 @@ import ./repertoire { Trick, tricks }
 import ./routine { Routine }
 import ./schedule { Height }
 import ./stage
+import ./strip
 
 // Returns the pattern once she has entered one.
 pub fn ask_for_pattern(edit typed: Text) -> Pattern? {
@@ -24,7 +27,7 @@ pub fn ask_for_pattern(edit typed: Text) -> Pattern? {
   }
 
   preview(Performance.new(pattern))
-  footer.show("That works, with {balls(pattern)}.", palette.good, keys)
+  footer.show("That works, with {balls(pattern.ball_count())}.", palette.good, keys)
   if is_entered { pattern } else { none }
 }
 
@@ -55,19 +58,69 @@ pub fn ask_for_bridge(edit from: Text, edit to: Text) -> Routine? {
 
   routine = Routine.between(first, second) else {
     list_suggestions(partners)
-    message = "No bridge: the first has {balls(first)}, and the second has {balls(second)}."
+    message = "No bridge: the first has {balls(first.ball_count())}, "
+      + "and the second has {balls(second.ball_count())}."
     footer.show(message, palette.alarm, keys)
     return none
   }
 
-  // The preview is of the moment when the first pattern ends.
-  var performance = Performance.of_routine(routine)
-  for _ in 0..routine.sections()[0].beats() { performance.step() }
-
-  preview(performance)
+  preview_routine(routine)
   (there, back) = (bridge_text(routine.bridges[0]), bridge_text(routine.bridges[1]))
   footer.show("Bridge there: {there}. Bridge back: {back}.", palette.good, keys)
   if is_entered { routine } else { none }
+}
+
+// Returns the routine once she has entered one that has no mistake.
+pub fn ask_for_routine(edit typed: Text) -> Routine? {
+  ui.label("Join patterns into a routine", style: strong)
+  ui.text(
+    "Put commas between them, as in 3, 51x6, 531. An x gives a count of rounds.",
+    style: muted,
+  )
+
+  // A suggestion would replace all that she has typed, so the arrows have none.
+  is_entered = field("Routine", edit typed, [])
+
+  keys = [("enter", "perform"), ("esc", "back"), ("q", "quit")]
+  routine = read_routine(typed) catch mistake {
+    show_mistake(mistake, keys)
+    return none
+  }
+
+  ui.with_size((columns, rows) => {
+    heading.write_out(routine, columns, max_lines: max(rows - strip.Row.all.size, 1))
+    preview_routine(routine)
+  })
+
+  footer.show(summary(routine), palette.good, keys)
+  if is_entered { routine } else { none }
+}
+
+fn summary(routine: Routine) -> Text {
+  throws = routine.bridges.sum(bridge => bridge.size)
+  beats = routine.sections().sum(section => section.beats())
+  "{routine.entries.size} patterns, {bridge_throws(throws)}, {beats} beats."
+}
+
+fn bridge_throws(count: Int) -> Text {
+  if count == 1 { "1 bridge throw" } else { "{count} bridge throws" }
+}
+
+expect bridge_throws(1) == "1 bridge throw"
+
+fn show_mistake(mistake: Mistake, keys: [(Str, Str)]) {
+  (message, style): (Text, Style) = match mistake {
+    :bad_pattern(at, problem) => return show_problem("Pattern {at + 1}: ", problem, tricks, keys)
+    :bad_count(at) => ("Pattern {at + 1}: The count must be from 1 to 99.", palette.alarm)
+    :alone => ("Add a comma and another pattern.", palette.plain)
+    :other_balls(at, count, first_count) => (
+      "No bridge: pattern 1 has {balls(first_count)}, and pattern {at + 1} has {balls(count)}.",
+      palette.alarm,
+    )
+  }
+
+  list_suggestions(tricks)
+  footer.show(message, style, keys)
 }
 
 // Returns the other well-known patterns with as many balls as this one.
@@ -108,6 +161,14 @@ fn preview(performance: Performance) {
   ui.canvas((edit frame) => stage.draw(edit frame, performance))
 }
 
+// Shows the moment when the first pattern ends.
+fn preview_routine(routine: Routine) {
+  var performance = Performance.of_routine(routine)
+  for _ in 0..routine.sections()[0].beats() { performance.step() }
+
+  preview(performance)
+}
+
 fn show_problem(prefix: Str, problem: Problem, suggestions: [Trick], keys: [(Str, Str)]) {
   match problem {
     :collides(throws, collisions) =>
@@ -133,4 +194,4 @@ fn list_suggestions(suggestions: [Trick]) {
   })
 }
 
-fn balls(pattern: Pattern) -> Text { pattern.ball_count().with_noun("ball", "balls") }
+fn balls(count: Size) -> Text { count.with_noun("ball", "balls") }

@@ -6,6 +6,7 @@ import ./pattern { digits }
 import ./performance { Performance }
 import ./repertoire
 import ./routine { Routine, Section }
+import ./wrapping
 
 // In a routine, a longer pattern is cut short, to keep the bridges in sight.
 const max_section_width = 14
@@ -61,6 +62,22 @@ fn routine_title(routine: Routine, position: Int, is_marked: Bool, columns: Size
   while end < parts.size and width(excerpt(parts, start, end + 1)) <= columns { end += 1 }
   while start > 0 and width(excerpt(parts, start - 1, end)) <= columns { start -= 1 }
   excerpt(parts, start, end)
+}
+
+// Writes a whole routine out, on as many lines as it needs. Past `max_lines`, it's cut short.
+pub fn write_out(routine: Routine, columns: Size, max_lines: Size) {
+  require max_lines >= 1
+
+  var phrases: List<List<Run>> = routine.sections().map(section => [part_of(section)])
+  for at in 0..phrases.size - 1 { phrases[at].push(arrow) }
+
+  var lines = wrapping.lines_of(phrases, columns)
+  if lines.size > max_lines {
+    lines.truncate(max_lines)
+    lines[max_lines - 1].push(ellipsis)
+  }
+
+  for line in lines { ui.styled_text(line, wraps: false) }
 }
 
 fn section_at(sections: [Section], position: Int) -> Size {

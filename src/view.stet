@@ -17,6 +17,7 @@ const key_help = [
   ("+-", "speed"),
   ("p", "pattern"),
   ("b", "bridge"),
+  ("r", "routine"),
   ("q", "quit"),
 ]
 
@@ -40,6 +41,10 @@ fn show_form(edit app: App) {
 
   if edit app.form is some(:bridge(from, to)) {
     if forms.ask_for_bridge(edit from, edit to) is some(routine) { app.perform(routine) }
+  }
+
+  if edit app.form is some(:routine(typed)) {
+    if forms.ask_for_routine(edit typed) is some(routine) { app.perform(routine) }
   }
 
   if ui.is_pressed(:escape) { app.form = none }
@@ -66,6 +71,7 @@ fn handle_keys(edit app: App) {
   if ui.is_pressed(:char('-')) { app.slow_down() }
   if ui.is_pressed(:char('p')) { app.open(:pattern("")) }
   if ui.is_pressed(:char('b')) { app.open(:bridge(digits(app.latest_pattern().throws), "")) }
+  if ui.is_pressed(:char('r')) { app.open(:routine(app.typed_routine)) }
 
   for height, digit in "0123456789".bytes {
     if ui.is_pressed(:char(Char(digit))) { app.throw(height) }

@@ -224,6 +224,131 @@ test "both ends of a bridge can be typed, and a collision says which it's in" {
   expect toy.press("\r").starts_with(" 71 ×4 → bridge 23 → 4 ×8 → bridge 56")
 }
 
+fn has_line(screen: Str, text: Str) -> Bool { screen.lines().any(line => line.trim() == text) }
+
+test "a routine is written out and counted as she types it" {
+  (typed, written, message) = each(
+    (
+      "3x4, 15x3, 441x2",
+      "3 ×4 → bridge 4 → 51 ×3 → bridge 2 → 441 ×2",
+      "3 patterns, 2 bridge throws, 18 beats.",
+    ),
+    ("531, 50505", "153 ×3 → 50550 ×2", "2 patterns, 0 bridge throws, 19 beats."),
+    (
+      "3, 612, 711",
+      "3 ×8 → bridge 5 → 261 ×3 → 711 ×3 → bridge 22",
+      "3 patterns, 3 bridge throws, 29 beats.",
+    ),
+    ("3, 15", "3 ×8 → bridge 4 → 51 ×4 → bridge 2", "2 patterns, 2 bridge throws, 18 beats."),
+    ("3x1, 3x1", "3 ×1 → 3 ×1", "2 patterns, 0 bridge throws, 2 beats."),
+  )
+  var toy = juggling("3")
+  screen = toy.press("r{typed}")
+  expect has_line(screen, written) and has_line(screen, message)
+}
+
+test "b still joins two patterns exactly as typed" {
+  var toy = juggling("3")
+  expect toy.press("b15").contains("Bridge there: 45. Bridge back: 30.")
+}
+
+test "a routine is previewed, and Enter plays it from beat 1" {
+  var toy = juggling("3")
+  expect toy.screen().contains("r routine")
+  expect row(toy.press("r3x4, 15x3, 441x2"), "throw").starts_with("3 3 3 4 5 1 5 1 5 1 2 4")
+
+  toy.session.send_keys("\r")
+  expect toy.screen().starts_with(" 3 ×4 → bridge 4 → 51 ×3 → bridge 2 → 441 ×2 ")
+  expect toy.app.is_playing and toy.app.performance.beat == 0
+  throws = toy.app.performance.flights(0, 36).map(flight => flight.height)
+  expect digits(throws) == "333345151512441441".repeat(2)
+  expect toy.press(right.repeat(4))
+    .contains("Beat 5: B goes to beat 9 with a 4, as part of a bridge.")
+}
+
+test "she can change a routine's throw, reopen its form, and bridge from its last pattern" {
+  var toy = juggling("3")
+  _ = toy.press("r3x4, 15x3, 441x2\r")
+  before = toy.press("{left}5")
+  way_back = toy.app.performance.flights(0, 18).filter(flight => flight.source is :way_back)
+  expect way_back.map(flight => flight.height) == [2, 2]
+
+  expect row(toy.press("r"), "Routine") == "3x4, 15x3, 441x2"
+  expect toy.press(escape) == before
+  expect row(toy.press("b"), "From") == "441"
+}
+
+test "b offers a routine's last pattern as it's shown" {
+  var toy = juggling("3")
+  expect row(toy.press("r531, 50505\rb"), "From") == "50550"
+}
+
+test "the form keeps only a routine that she performed from it, whatever she juggles next" {
+  var toy = juggling("3")
+  _ = toy.press("r3, 441")
+  _ = toy.press(escape)
+  expect has_line(toy.press("r"), "Routine")
+
+  _ = toy.press("3,15\rp4\rb71\r")
+  expect row(toy.press("r, 4\r"), "Routine") == "3,15, 4"
+  _ = toy.press(escape)
+  expect row(toy.press("r{up}{down}{down}"), "Routine") == "3,15"
+}
+
+test "a routine's first mistake is named, and Enter does nothing" {
+  (typed, message) = each(
+    ("", "Pattern 1: Type some digits."),
+    ("3, 51,", "Pattern 3: Type some digits."),
+    ("3, 5b", "Pattern 2: “b” isn't a digit."),
+    ("3x0, 51", "Pattern 1: The count must be from 1 to 99."),
+    ("3x100, 51", "Pattern 1: The count must be from 1 to 99."),
+    ("3x, 51", "Pattern 1: The count must be from 1 to 99."),
+    ("3x4", "Add a comma and another pattern."),
+    ("3, 51, 4", "No bridge: pattern 1 has 3 balls, and pattern 3 has 4 balls."),
+    ("1, 0", "No bridge: pattern 1 has 1 ball, and pattern 2 has 0 balls."),
+  )
+  var toy = juggling("3")
+  screen = toy.press("r{typed}")
+  expect has_line(screen, message) and toy.press("\r") == screen
+}
+
+test "a collision in a routine is explained and drawn" {
+  var toy = juggling("3")
+  screen = toy.press("r4, 3, 543x0")
+  expect screen.words()
+    .list()
+    .join(" ")
+    .contains(
+      "Pattern 3: Collision: the 5 on beat 1, the 4 on beat 2 and the 3 on beat 3 all land on beat 6."
+    )
+  expect screen.contains("╳") and toy.press("\r") == screen
+}
+
+test "a long routine is written over several lines, and its heading follows it" {
+  var toy = juggling("3")
+  screen = toy.press("r3, 441, 51, 531, 50505, 801")
+  expect has_line(
+    screen,
+    "3 ×8 → 441 ×3 → bridge 4 → 51 ×4 → bridge 2 → 531 ×3 → bridge 4 → 55050 ×2 →",
+  )
+  expect has_line(screen, "bridge 6 → 801 ×3 → bridge 302")
+  expect has_line(screen, "6 patterns, 7 bridge throws, 60 beats.")
+
+  toy.session.resize((each(80, 40), 24))
+  expect toy.press("\r{right.repeat(57)}").starts_with(" …") and toy.marked() == "bridge 302"
+  expect toy.press(right.repeat(3)).lines()[0].contains("bridge 4 → … ") and toy.marked() == "3 ×8"
+}
+
+test "a routine with too many lines leaves room for the strip and the message" {
+  var toy = juggling("3")
+  toy.session.resize((each(40..=80), 24))
+  toy.app.open(:routine("3, 51, ".repeat(100) + "3"))
+  screen = toy.screen()
+  expect screen.contains("201 patterns, 200 bridge throws, 1808")
+  expect screen.cut_text("lands").0.lines().any(line => line.contains("×") and line.contains("…"))
+  expect row(screen, "free") == "× × 3 4 5 6 7 8 9"
+}
+
 test "a new pattern ends the routine" {
   var toy = juggling("3")
   _ = toy.press("b441\r")
@@ -311,6 +436,9 @@ fn Toy.pictures(edit self) -> (List<Cell>, List<Cell>) {
 
 test "both pictures move on every tick of a throw" {
   var toy = juggling("531")
+
+  // At some other heights, one tick moves the arcs by less than a cell.
+  toy.session.resize((80, 25))
   toy.session.send_keys(right)
   for _ in 0..12 {
     before = toy.pictures()
@@ -338,6 +466,10 @@ const all_keys = [
   " ",
   "p",
   "b",
+  "r",
+  ",",
+  "x",
+  "r3, 15x1, 801\r",
   "+",
   "é",
   right,

@@ -5,6 +5,11 @@ import settings
 import tasks
 import extra/tui
 
+// A pattern of 200 digits, which passes through 117 of the 126 ways to book four beats.
+const varied = "9348809007069008690004970970008908209050289309900909008900909040908802"
+  + "0504979400099909000092999000090959000990901900990900500858800704069960"
+  + "020999900000799900070058909900080909500909909000605144444444"
+
 // Plays the program's output on `screen`, which is a terminal emulator, until that shows `text`.
 fn wait_for(terminal: net.Conn, edit screen: tui.Pane, text: Str) {
   while not screen.frame(0).text().contains(text) {
@@ -39,6 +44,19 @@ fn main() {
   wait_for(terminal, edit screen, "That works, with 3 balls")
   terminal.add("\rb51\r".bytes)
   wait_for(terminal, edit screen, "bridge 4 → 51 ×4 → bridge 2")
+
+  // Each of these ten is the same pattern from another digit, so the best starts need no bridge.
+  terminal.add("r".bytes)
+  wait_for(terminal, edit screen, "Pattern 1: Type some digits")
+  entries = List.filled_by(10, at => "{varied[at * 19..]}{varied[..at * 19]}x99")
+  terminal.add("\x1b[200~{entries.join(", ")}\x1b[201~".bytes)
+  wait_for(terminal, edit screen, "10 patterns, 0 bridge throws, 198000 beats.")
+
+  // Every key has the routine worked out again.
+  terminal.add("{" \x7f".repeat(5)}\x7f".bytes)
+  wait_for(terminal, edit screen, "10 patterns, 0 bridge throws, 180000 beats.")
+  terminal.add("\r".bytes)
+  wait_for(terminal, edit screen, "Playing")
   terminal.add("q".bytes)
 
   // Read to the end, since it can't end while the terminal's buffer is full.

@@ -92,6 +92,8 @@ pub fn shortest(from: Schedule, goal: Schedule) -> List<Height>? {
     every beats in 0..throws.size { not late_balls_fit(from.waits, goal.waits, beats) }
   }
 
+  claim if result is some(throws) { throws.size == least_length(from, goal) }
+
   if from.ball_count() != goal.ball_count() { return none }
   of_length(from, goal, least_length(from, goal))
 }

@@ -85,3 +85,23 @@ pub proof fn land_apart(waits: [Int], throws: [Int], goal: [Int], a: Int, b: Int
     lands_clear(next, throws[1..], goal, b - 1)
   }
 }
+
+// The least length depends only on which beats are booked, and a shortest bridge has that length.
+pub proof fn least_length_is_least(
+  from: Schedule,
+  goal: Schedule,
+  same_from: Schedule,
+  same_goal: Schedule,
+  throws: [Height],
+) {
+  require same_beats(same_from.waits, from.waits), same_beats(same_goal.waits, goal.waits)
+  require leads(same_from.waits, throws, same_goal.waits)
+  claim least_length(from, goal) <= throws.size
+  claim least_length(from, goal) == least_length(same_from, same_goal)
+
+  late_balls_stay(same_from.waits, throws, same_goal.waits)
+  prove every beats in 0..10 {
+    late_balls_fit(from.waits, goal.waits, beats)
+      == late_balls_fit(same_from.waits, same_goal.waits, beats)
+  }
+}

@@ -1,9 +1,11 @@
 // Chooses the digit that each pattern of a routine starts on, to need the fewest bridge throws.
+part joining_lemmas
+
 import ./bridge
-import ./pattern { Pattern }
+import ./pattern { Pattern, turning_moves_the_start }
 import ./routine { Entry, Routine, are_joined, has_shortest_bridges, have_same_balls }
-import ./schedule { Height, Schedule }
-import ./tour { Costs }
+import ./schedule { Height, Schedule, same_beats }
+import ./tour { AnyTour, Costs, cost_from, is_cheapest, is_loop, is_tour, next_in_loop }
 
 // A digit that a pattern may start on, and where the balls are just before it.
 data Start { digit: Size, schedule: Schedule }
@@ -41,25 +43,45 @@ pub fn best_routine(typed: [Entry]) -> Routine? {
   if first_odd_one(typed) is not none { return none }
 
   starts = typed.map(entry => starts_of(entry.pattern))
-  chosen = tour.cheapest(
-    List.filled_by(starts.size, at => bridge_lengths(starts[at], starts[(at + 1) % starts.size]))
-  )
-  Routine.through(List.filled_by(typed.size, at => Entry {
-    pattern: typed[at].pattern.starting_on(starts[at][chosen[at]].digit),
-    rounds: typed[at].rounds,
-  }))
+  stops = stops_of(starts)
+  chosen = tour.cheapest(stops)
+  routine = try Routine.through(started(typed, starts, chosen))
+
+  proof shortest_bridges_cost_no_more(routine, starts, stops, chosen, 0)
+  prove every entries: List<Entry>, bridges: List<List<Height>> {
+    if are_turns_of(entries, typed) and are_joined(entries, bridges) {
+      cost_from(stops, chosen, 0) <= bridges.sum(throws => throws.size)
+    }
+  } by {
+    no_joining_is_cheaper(typed, starts, stops, chosen, entries, bridges)
+  }
+
+  routine
 }
 
 // Returns the position of the first entry whose number of balls isn't the first entry's.
 pub fn first_odd_one(entries: [Entry]) -> Size? {
+  claim (result is none) == have_same_balls(entries)
+
   entries.find_where(entry => entry.pattern.ball_count() != entries[0].pattern.ball_count())
 }
 
 // Digits that have the same beats booked get the same bridges, and the earliest would win the tie.
 // So only that one is kept, and there are 126 at most, however long the pattern is.
 fn starts_of(pattern: Pattern) -> List<Start> {
+  claim are_starts_of(result, pattern)
+
   var starts = List<Start>()
   for digit in 0..pattern.throws.size {
+    invariant digit == 0 or starts.size > 0
+    invariant every start in starts {
+      start.digit < digit and start.schedule == pattern.schedule_on(start.digit)
+    }
+
+    invariant every earlier in 0..digit {
+      starts.any(start => start.schedule == pattern.schedule_on(earlier))
+    }
+
     schedule = pattern.schedule_on(digit)
     if not starts.any(start => start.schedule == schedule) {
       starts.push(Start { digit, schedule })
@@ -69,6 +91,53 @@ fn starts_of(pattern: Pattern) -> List<Start> {
   starts
 }
 
+// Each pattern is a stop on a tour. Its starts are the options, and a step costs its bridge's
+// throws.
+fn stops_of(starts: [List<Start>]) -> List<Costs> {
+  claim are_stops_of(result, starts)
+
+  List.filled_by(starts.size, at => bridge_lengths(starts[at], starts[(at + 1) % starts.size]))
+}
+
 fn bridge_lengths(from: [Start], to: [Start]) -> Costs {
+  claim are_lengths(result, from, to)
+
   from.map(start => to.map(goal => u8(bridge.least_length(start.schedule, goal.schedule))))
+}
+
+// Writes each pattern from its chosen start.
+fn started(typed: [Entry], starts: [List<Start>], chosen: [Size]) -> List<Entry> {
+  proved require typed.size == starts.size == chosen.size and every at in 0..typed.size {
+    are_starts_of(starts[at], typed[at].pattern) and chosen[at] < starts[at].size
+  }
+
+  claim are_turns_of(result, typed) and begin_at(result, starts, chosen)
+  claim every at in 0..typed.size {
+    result[at].pattern.ball_count() == typed[at].pattern.ball_count()
+  }
+
+  var entries = List<Entry>()
+  for at, entry in typed {
+    invariant entries.size == at
+    invariant every done in 0..at {
+      entries[done].rounds == typed[done].rounds
+        and is_turn_of(entries[done].pattern.throws, typed[done].pattern.throws)
+    }
+
+    invariant every done in 0..at {
+      entries[done].pattern.ball_count() == typed[done].pattern.ball_count()
+    }
+
+    invariant every done in 0..at {
+      same_beats(
+        entries[done].pattern.schedule_on(0).waits,
+        starts[done][chosen[done]].schedule.waits,
+      )
+    }
+
+    pattern = entry.pattern.starting_on(starts[at][chosen[at]].digit)
+    entries.push(Entry { pattern, rounds: entry.rounds })
+  }
+
+  entries
 }

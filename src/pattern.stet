@@ -105,8 +105,14 @@ pub fn Pattern.parse(text: Str) -> Pattern {
 pub fn Pattern.starting_on(self, digit: Size) -> Pattern {
   require digit < @throws.size
   claim result.throws == @throws[digit..] + @throws[..digit]
+  claim same_beats(result.schedule_on(0).waits, @schedule_on(digit).waits)
+  claim result.ball_count() == @ball_count()
 
-  Pattern { throws: @throws[digit..] + @throws[..digit] }
+  proof turned_never_collides(self, digit)
+  turned = Pattern { throws: @throws[digit..] + @throws[..digit] }
+  proof turning_moves_the_start(self, turned, digit)
+  proof ball_count_is_constant(self, turned.schedule_on(0), digit)
+  turned
 }
 
 pub fn digits(throws: [Height]) -> Text { throws.map(height => "{height}").join("") }

@@ -116,3 +116,48 @@ pub proof fn throw_is_free(pattern: Pattern, beat: Int) {
     no_two_land_together(pattern.throws, earlier, beat)
   }
 }
+
+// Starting on another digit only changes how the beats are numbered.
+proof fn turned_landing(throws: [Int], digit: Int, beat: Int) {
+  require 0 <= digit < throws.size
+  claim landing(throws[digit..] + throws[..digit], beat) == landing(throws, beat + digit) - digit
+
+  spec at = beat.floor_mod(throws.size)
+  rounds_repeat(throws, at + digit, beat.floor_div(throws.size))
+  rounds_repeat(throws, at + digit, -1)
+}
+
+proof fn turned_never_collides(pattern: Pattern, digit: Int) {
+  require 0 <= digit < pattern.throws.size
+
+  spec turned = pattern.throws[digit..] + pattern.throws[..digit]
+  claim never_collides(turned)
+
+  prove every first in 0..turned.size, second in first + 1..first + 10 {
+    landing(turned, first) != landing(turned, second)
+  } by {
+    turned_landing(pattern.throws, digit, first)
+    turned_landing(pattern.throws, digit, second)
+    no_two_land_together(pattern.throws, first + digit, second + digit)
+  }
+}
+
+pub proof fn turning_moves_the_start(pattern: Pattern, turned: Pattern, digit: Size) {
+  require digit < pattern.throws.size
+  require turned.throws == pattern.throws[digit..] + pattern.throws[..digit]
+  claim same_beats(turned.schedule_on(0).waits, pattern.schedule_on(digit).waits)
+
+  prove every beat in -9..0 {
+    landing(turned.throws, beat) == landing(pattern.throws, beat + digit) - digit
+  } by {
+    turned_landing(pattern.throws, digit, beat)
+  }
+
+  prove every beat in digit - 9..digit {
+    landing(turned.throws, beat - digit) == landing(pattern.throws, beat) - digit
+  }
+
+  prove every wait in 0..9 {
+    is_booked(turned.throws, 0, wait) == is_booked(pattern.throws, digit, digit + wait)
+  }
+}

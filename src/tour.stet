@@ -2,6 +2,7 @@
 //
 // Once the first stop's option is fixed, the cheapest way on from any other option doesn't depend
 // on how that was reached. So for each first option, this works backward from the last stop.
+part tour_lemmas
 
 // What it costs to go from each option of a stop, by row, to each option of the next, by column.
 pub type Costs = List<List<u8>>
@@ -34,33 +35,91 @@ pub spec fn cost_from(stops: [Costs], tour: [Int], at: Int) -> Int {
   stops[at][tour[at]][tour[next_in_loop(at, stops.size)]] + cost_from(stops, tour, at + 1)
 }
 
+pub spec data AnyTour { options: List<Int> }
+
+pub spec fn is_cheapest(stops: [Costs], tour: [Int]) -> Bool {
+  require is_loop(stops), is_tour(stops, tour)
+
+  every other: AnyTour {
+    if is_tour(stops, other.options) {
+      cost_from(stops, tour, 0) <= cost_from(stops, other.options, 0)
+    }
+  }
+}
+
+data Tour { options: List<Size>, cost: Int }
+
 // Returns the option to take at each stop. On a tie, the first stop gets the earliest that it can,
 // then the second, and so on.
 pub fn cheapest(stops: [Costs]) -> List<Size> {
   proved require is_loop(stops)
-  claim is_tour(stops, result)
-  claim every other: List<Size> {
-    if is_tour(stops, other) { cost_from(stops, result, 0) <= cost_from(stops, other, 0) }
+  claim is_tour(stops, result) and is_cheapest(stops, result)
+
+  var best = cheapest_from(stops, 0)
+  for home in 1..stops[0].size {
+    invariant is_tour(stops, best.options) and best.cost == cost_from(stops, best.options, 0)
+    invariant every other: AnyTour {
+      if is_tour(stops, other.options) and other.options[0] < home {
+        best.cost <= cost_from(stops, other.options, 0)
+      }
+    }
+
+    tour = cheapest_from(stops, home)
+    if tour.cost < best.cost { best = tour }
   }
 
-  totals = List.filled_by(stops[0].size, option => least_costs(stops, option)[0][option])
-  home = totals.find_min_by(total => total) else panic("every stop has an option")
+  best.options
+}
+
+// Returns the cheapest tour that takes this option at the first stop.
+fn cheapest_from(stops: [Costs], home: Size) -> Tour {
+  proved require is_loop(stops) and home < stops[0].size
+  claim is_tour(stops, result.options) and result.cost == cost_from(stops, result.options, 0)
+  claim every other: AnyTour {
+    if is_tour(stops, other.options) and other.options[0] == home {
+      result.cost <= cost_from(stops, other.options, 0)
+    }
+  }
+
   least = least_costs(stops, home)
+  var options: List<Size> = [home]
+  for at in 0..stops.size - 1 {
+    invariant options.size == at + 1 and options[0] == home
+    invariant every stop in 0..at + 1 { options[stop] < stops[stop].size }
+    invariant every stop in 0..at {
+      least[stop][options[stop]]
+        == stops[stop][options[stop]][options[stop + 1]] + least[stop + 1][options[stop + 1]]
+    }
 
-  var tour: List<Size> = [home]
-  for at in 1..stops.size {
-    tour.push(best_step(stops[at - 1][tour[at - 1]], least[at]).option)
+    step = best_step(stops[at][options[at]], least[at + 1])
+    prove is_least(least[at][options[at]], stops[at][options[at]], least[at + 1])
+    prove step.total == least[at][options[at]]
+    options.push(step.option)
   }
 
-  tour
+  proof best_steps_add_up(stops, least, home, options, 0)
+  prove every other: AnyTour {
+    if is_tour(stops, other.options) and other.options[0] == home {
+      least[0][home] <= cost_from(stops, other.options, 0)
+    }
+  } by {
+    none_is_cheaper(stops, least, home, other.options, 0)
+  }
+
+  Tour { options, cost: least[0][home] }
 }
 
 // Returns the least that it costs to go on from each option of each stop, and end at `home`.
 fn least_costs(stops: [Costs], home: Size) -> List<List<Int>> {
+  proved require is_loop(stops) and home < stops[0].size
+  claim are_least_from(stops, result, home, 0)
+
   last = stops.size - 1
   var least = List.filled(stops.size, List<Int>())
   least[last] = stops[last].map(row => Int(row[home]))
   for at in reverse 0..last {
+    invariant are_least_from(stops, least, home, at)
+
     least[at] = stops[at].map(row => best_step(row, least[at + 1]).total)
   }
 
@@ -72,6 +131,8 @@ data Step { option: Size, total: Int }
 // Returns the first option for which the step there and the rest of the way cost least together.
 fn best_step(costs: [u8], rest: [Int]) -> Step {
   require 0 < costs.size == rest.size
+  claim result.option < costs.size and result.total == costs[result.option] + rest[result.option]
+  claim is_least(result.total, costs, rest)
 
   var best = Step { option: 0, total: costs[0] + rest[0] }
   for option in 1..costs.size {

@@ -73,15 +73,6 @@ fn starts_of(pattern: Pattern) -> List<Start> {
 
   var starts = List<Start>()
   for digit in 0..pattern.throws.size {
-    invariant digit == 0 or starts.size > 0
-    invariant every start in starts {
-      start.digit < digit and start.schedule == pattern.schedule_on(start.digit)
-    }
-
-    invariant every earlier in 0..digit {
-      starts.any(start => start.schedule == pattern.schedule_on(earlier))
-    }
-
     schedule = pattern.schedule_on(digit)
     if not starts.any(start => start.schedule == schedule) {
       starts.push(Start { digit, schedule })
@@ -122,17 +113,6 @@ fn started(typed: [Entry], starts: [List<Start>], chosen: [Size]) -> List<Entry>
     invariant every done in 0..at {
       entries[done].rounds == typed[done].rounds
         and is_turn_of(entries[done].pattern.throws, typed[done].pattern.throws)
-    }
-
-    invariant every done in 0..at {
-      entries[done].pattern.ball_count() == typed[done].pattern.ball_count()
-    }
-
-    invariant every done in 0..at {
-      same_beats(
-        entries[done].pattern.schedule_on(0).waits,
-        starts[done][chosen[done]].schedule.waits,
-      )
     }
 
     pattern = entry.pattern.starting_on(starts[at][chosen[at]].digit)

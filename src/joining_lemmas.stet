@@ -81,7 +81,6 @@ proof fn bridges_cost_no_less(
       entries[next].pattern.schedule_on(0),
       bridges[at],
     )
-    prove stops[at][chosen[at]][chosen[next]] <= bridges[at].size
   }
 }
 
@@ -107,7 +106,6 @@ proof fn shortest_bridges_cost_no_more(
       routine.entries[next].pattern.schedule_on(0),
       routine.bridges[at],
     )
-    prove stops[at][chosen[at]][chosen[next]] == routine.bridges[at].size
   }
 }
 

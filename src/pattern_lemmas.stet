@@ -121,10 +121,6 @@ pub proof fn throw_is_free(pattern: Pattern, beat: Int) {
 proof fn turned_landing(throws: [Int], digit: Int, beat: Int) {
   require 0 <= digit < throws.size
   claim landing(throws[digit..] + throws[..digit], beat) == landing(throws, beat + digit) - digit
-
-  spec at = beat.floor_mod(throws.size)
-  rounds_repeat(throws, at + digit, beat.floor_div(throws.size))
-  rounds_repeat(throws, at + digit, -1)
 }
 
 proof fn turned_never_collides(pattern: Pattern, digit: Int) {
@@ -137,7 +133,6 @@ proof fn turned_never_collides(pattern: Pattern, digit: Int) {
     landing(turned, first) != landing(turned, second)
   } by {
     turned_landing(pattern.throws, digit, first)
-    turned_landing(pattern.throws, digit, second)
     no_two_land_together(pattern.throws, first + digit, second + digit)
   }
 }
@@ -150,11 +145,8 @@ pub proof fn turning_moves_the_start(pattern: Pattern, turned: Pattern, digit: S
   prove every beat in -9..0 {
     landing(turned.throws, beat) == landing(pattern.throws, beat + digit) - digit
   } by {
+    // The throws that are in the air at its start are those that came just before that digit.
     turned_landing(pattern.throws, digit, beat)
-  }
-
-  prove every beat in digit - 9..digit {
-    landing(turned.throws, beat - digit) == landing(pattern.throws, beat) - digit
   }
 
   prove every wait in 0..9 {

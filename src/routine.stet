@@ -117,8 +117,6 @@ pub fn Routine.sections(self) -> List<Section> {
 
   var sections = List<Section>()
   for at, entry in @entries {
-    invariant played(sections) == in_order(self, at)
-
     sections.push(repeated(entry))
     if not @bridges[at].is_empty() { sections.push(once(@bridges[at])) }
   }

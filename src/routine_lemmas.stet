@@ -59,10 +59,12 @@ proof fn entries_lead_on(routine: Routine, at: Int) {
   spec rounds = in_rounds(entry.pattern.throws, entry.rounds)
   if at > 0 { entries_lead_on(routine, at - 1) }
 
-  // The pattern ends as it began, and its bridge leads on to the next.
+  // The pattern ends as it began.
   rest_of_round_leads(entry.pattern, from, from, 0)
   rounds_lead_back(from, entry.pattern.throws, entry.rounds)
   bridge.leads_on(home, in_order(routine, at), from, rounds, from)
+
+  // Its bridge leads on to the next.
   bridge.leads_on(home, in_order(routine, at) + rounds, from, routine.bridges[at], to)
 }
 

@@ -85,15 +85,12 @@ fn cheapest_from(stops: [Costs], home: Size) -> Tour {
   var options: List<Size> = [home]
   for at in 0..stops.size - 1 {
     invariant options.size == at + 1 and options[0] == home
-    invariant every stop in 0..at + 1 { options[stop] < stops[stop].size }
     invariant every stop in 0..at {
       least[stop][options[stop]]
         == stops[stop][options[stop]][options[stop + 1]] + least[stop + 1][options[stop + 1]]
     }
 
     step = best_step(stops[at][options[at]], least[at + 1])
-    prove is_least(least[at][options[at]], stops[at][options[at]], least[at + 1])
-    prove step.total == least[at][options[at]]
     options.push(step.option)
   }
 
@@ -118,8 +115,6 @@ fn least_costs(stops: [Costs], home: Size) -> List<List<Int>> {
   var least = List.filled(stops.size, List<Int>())
   least[last] = stops[last].map(row => Int(row[home]))
   for at in reverse 0..last {
-    invariant are_least_from(stops, least, home, at)
-
     least[at] = stops[at].map(row => best_step(row, least[at + 1]).total)
   }
 

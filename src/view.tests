@@ -339,6 +339,20 @@ test "a long routine is written over several lines, and its heading follows it" 
   expect toy.press(right.repeat(3)).lines()[0].contains("bridge 4 → … ") and toy.marked() == "3 ×8"
 }
 
+test "at any width, the form has all of a routine, with long patterns cut short" {
+  var toy = juggling("3")
+  toy.session.resize((each(24..=100), 24))
+  toy.app.open(:routine("3, {"441".repeat(5)}, 51, 531, 50505, 801"))
+  expect toy.screen()
+    .words()
+    .list()
+    .join(" ")
+    .contains(
+      "3 ×8 → 4414414414414… ×2 → bridge 4 → 51 ×4 → bridge 2 → 531 ×3 → bridge 4 → 55050 ×2 → "
+        + "bridge 6 → 801 ×3 → bridge 302"
+    )
+}
+
 test "a routine with too many lines leaves room for the strip and the message" {
   var toy = juggling("3")
   toy.session.resize((each(40..=80), 24))

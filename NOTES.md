@@ -65,5 +65,6 @@ None.
 - From 40 columns up, a routine's heading keeps the current part in sight, then as many later parts as
   fit, and then earlier ones, with `…` on each side where parts are left out. While she's off the
   pattern, that's the part where she would have been.
+- The key help wraps between keys. While she juggles, it takes two lines at 80 columns.
 - Each ball has its own letter and color, and its arc comes down on the beat that it has booked.
 - Nothing is saved between runs.

@@ -16,9 +16,11 @@ It looks best at 80 by 24 or larger, in a font that has Braille dots.
   pattern `3`, throw a `5`, and the toy plans `2 2` to get back. Follow it with →, or keep throwing.
 - **Find a bridge.** While juggling `3`, press `b` and type `51`. The bridge is `4`, and the one back is
   `2`. Enter performs the whole routine.
+- **Make a routine.** Press `r` and type `3x4, 15x3, 441`, where an `x` gives a count of rounds. The toy
+  starts each pattern on the digit that needs the fewest bridge throws in all, so `15` becomes `51`.
 
-`+` and `-` change the speed, and `q` quits. While you type, ↑ and ↓ go through well-known patterns,
-Tab moves between fields, and Esc goes back.
+`+` and `-` change the speed, and `q` quits. While you type for `p` or `b`, ↑ and ↓ go through
+well-known patterns. Tab moves between fields, and Esc goes back.
 
 | Row of the strip | What it shows |
 |-|-|
@@ -43,8 +45,13 @@ something is drawn.
 - Rewinding puts every ball where it was, however far back you go.
 - A bridge is found exactly when two patterns have the same number of balls. Its throws lead from
   the end of one into the start of the other, and no shorter bridge does.
-- A routine is the first pattern, the bridge, the second pattern and the bridge back, with each
-  pattern at least twice and for at least 8 beats. It never collides, however often it goes round.
+- Patterns make a routine exactly when there are two or more, and all have the same number of balls.
+  It never collides, however often it goes round.
+- A routine has each of your patterns, in your order, for exactly its number of whole rounds. After
+  each comes only the bridge that `b` gives into the next, and from the last into the first. `b` keeps
+  the patterns as typed, and `r` changes only the digit that each starts on.
+- In a routine from `r`, no other choice of starts and bridges has fewer bridge throws.
+- The usual number of rounds, which `b` uses, is the least that makes two rounds and 8 beats.
 
 ## What's checked as it runs
 No rule above rests on such a check. The toy still checks each throw as it's made and each routine as
@@ -53,19 +60,25 @@ usual checks for overflow and for an index that's out of range.
 
 ## What's only tested
 - Reading what you type and handing it to the rules, and what each key does: pausing, speed, and
-  stopping a rewind at beat 1.
+  stopping a rewind at beat 1. That includes a routine's commas and counts, giving the usual rounds
+  to a pattern with no count, which mistake is named, and what its form opens with.
 - Everything on the screen. The strip and the arcs are read cell by cell after generated moves, to
   check that each height, letter and arc is at its beat. The strip and a collision are checked to be
   in sight from 19 columns up. There are also tests of the colors, of each ball's path in the
-  juggler's hands, of the heading's mark and of the messages.
+  juggler's hands, of the heading's mark and of the messages. A routine's current part is checked to be
+  in sight from 40 columns up.
 - Which collision you're told of, and the reason that's given for a refused throw.
 - Which throws are marked as yours or as a bridge, and which ball each arc belongs to.
-- That the bridge chosen among several shortest is the one that NOTES.md describes.
+- That the bridge chosen among several shortest is the one that NOTES.md describes, and that
+  the starts chosen on a tie are too.
+- That ten patterns of 200 digits get an answer. Its speed was only measured by hand: about 40 ms a key
+  for very varied patterns, at 99 rounds each.
 
-Stepping, rewinding and improvising are also compared with a plain history of landings, and the ways
-back and the bridges with a breadth-first search.
+Stepping, rewinding and improvising are also compared with a plain history of landings, the ways back
+and the bridges with a breadth-first search, and a routine's starts with trying them all.
 
 ## The code
 The rules are in src/schedule.stet, pattern.stet, bridge.stet, routine.stet and performance.stet,
-which know nothing of the screen. Their longer proofs are in the files that end in _lemmas.stet.
+which know nothing of the screen. notation.stet reads a typed routine, and joining.stet chooses its
+starts, by the search in tour.stet. Their longer proofs are in the files that end in _lemmas.stet.
 src/app.stet has the toy's state, and src/view.stet its keys and the way into the modules that draw.

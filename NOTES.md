@@ -1,7 +1,10 @@
 # Notes
 
 ## Open questions about the spec
-None.
+- Which runs can't `k` keep? Its ticket names only beat 1. For now it also refuses any run that can't
+  be repeated from where the balls are, since keeping one would break rule 1, 2 or 5. That includes
+  some whose digits `p` accepts: after a 5 in the pattern 3, the run `5` needs five balls. Should `k`
+  add throws to close such a run? It doesn't, since the ticket's run ends at the last throw made.
 
 ## Rules that must always hold
 1. Two balls never land on the same beat.
@@ -19,6 +22,7 @@ None.
 9. It has each of my patterns, in my order, for exactly its number of whole rounds, with only bridges
    between them.
 10. In a routine from `r`, no other choice of starts and bridges has fewer bridge throws.
+11. A kept pattern has the throws that I made, on the beats where I made them.
 
 ## Other rules that a player would notice
 - A pattern starts already in the air, as if it had always been going. Beat 1 is as far as she can
@@ -36,8 +40,16 @@ None.
 - Rewinding keeps the later throws, and so does throwing the height that was already planned.
 - The heading marks her place while the booked beats and the next throw are the pattern's, even if
   she typed that throw herself.
-- Stepping, rewinding, throwing or opening a form pauses the playing. A new pattern starts paused, and
-  a new routine starts playing.
+- Stepping, rewinding, throwing, keeping or opening a form pauses the playing. A new pattern starts
+  paused, and a new routine starts playing.
+- `k` keeps her run: every throw from beat 1 to the last one made, whoever chose it, with no repeats
+  shortened. It becomes an ordinary single pattern, which ends any routine and drops the later throws,
+  even rewound ones. Her beat, her speed and each ball's landing stay as they were.
+- `k` keeps a run only if it ends with the same beats ahead booked as on beat 1, by whichever balls.
+  Otherwise it only pauses, and names the first of these that's wrong: no throw yet, the throws that
+  would collide as the run repeats, another number of balls, or other booked beats.
+- A kept pattern is drawn as if it had always been going too, so the arcs from before beat 1 may
+  change. They come down on the same beats.
 - `b` joins two patterns exactly as typed, from the end of one to the start of the other. So 3 to 51
   and 3 to 15 have different bridges.
 - Every routine bridges from its last pattern back to its first, and loops.

@@ -3,7 +3,7 @@ part performance_lemmas
 
 import ./bridge { late_balls_fit, leads }
 import ./pattern {
-  Pattern, are_waits_on, ball_count_is_constant, is_booked, landing, throw_is_free,
+  Pattern, Problem, are_waits_on, ball_count_is_constant, is_booked, landing, throw_is_free,
 }
 import ./routine { Routine }
 import ./schedule { Ball, Height, Refusal, Schedule, Wait, after_throw, is_possible, max_height }
@@ -20,6 +20,13 @@ pub fn Flight.landing(self) -> Int { @beat + @height }
 
 // A flight lasts until its ball is thrown again, so at any time each ball is on exactly one.
 pub fn Flight.is_under_way(self, time: F64) -> Bool { F64(@beat) < time <= F64(@landing()) }
+
+// Why the throws so far can't repeat as a pattern.
+pub type RunProblem =
+  | no_throws
+  | not_a_pattern(Problem)
+  | other_balls(needed: Size, held: Size)
+  | other_beats
 
 type Departures = Map<Int, Throw>
 
@@ -38,7 +45,7 @@ pub type Performance {
   // The number of balls never changes.
   claim @schedule.ball_count() == @pattern.ball_count()
   claim every method { @schedule.waits.size == old @schedule.waits.size }
-  claim every method { @pattern == old @pattern }
+  claim every method except [keep] { @pattern == old @pattern }
   // The schedule has just the beats that the throws so far have booked.
   claim are_planned_waits(@schedule.waits, @pattern, @departures, @beat)
   // Every throw, whether it's made or planned, is free on its beat.
@@ -257,6 +264,22 @@ pub proof fn no_way_back_is_shorter(from: Schedule, pattern: Pattern, now: Size,
   claim way_back(from, pattern, now).size <= other.size
 
   bridge.late_balls_stay(from.waits, other, pattern.schedule_on(now + other.size).waits)
+}
+
+// Makes the throws so far the pattern, and forgets the later ones. No ball moves, so the new
+// pattern has to need the balls just where they are.
+pub fn Performance.keep(edit self) {
+  if @beat == 0 { fail RunProblem.no_throws }
+
+  throws = List.filled_by(@beat, beat => @throw_on(beat).height)
+  kept = Pattern.new(throws) catch problem { fail RunProblem.not_a_pattern(problem) }
+  (needed, held) = (kept.ball_count(), @schedule.ball_count())
+  if needed != held { fail RunProblem.other_balls(needed, held) }
+  if @schedule.waits.sorted() != kept.schedule_on(@beat).waits { fail RunProblem.other_beats }
+
+  @pattern = kept
+  @bridge_positions = []
+  @departures = Map()
 }
 
 // Returns the flights of the last `before` beats, and then those of the next `after`.

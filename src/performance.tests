@@ -134,3 +134,114 @@ test "the way back is as short as a search finds, at every length that it can ha
 
   expect lengths.keys().sorted() == [0, 1, 2, 3, 4, 5, 6, 7, 8, 9]
 }
+
+fn after_throws(pattern: Str, throws: [Height]) -> Performance {
+  var performance = performing(pattern)
+  for height in throws { performance.throw(height) }
+  performance
+}
+
+test "a kept run repeats, in place of the throws that were rewound" {
+  var performance = after_throws("3", [4, 4, 1, 5, 3, 1])
+  for _ in 0..3 { performance.rewind() }
+  performance.keep()
+  expect performance.beat == 3 and next_throws(performance, 9) == "441441441"
+}
+
+test "a run that can't repeat from where the balls are is refused with the reason" {
+  expect after_throws("3", []).keep() fails :no_throws
+  expect after_throws("3", [5, 3]).keep() fails :other_balls(4, 3)
+  expect after_throws("3", [3, 4]).keep() fails :not_a_pattern(:collides(_, _))
+
+  // 3 has three balls too, but it needs one on the next beat, where 15 has left none.
+  expect after_throws("15", [3]).keep() fails :other_beats
+}
+
+// The model tries it: a run can be kept if she could go on throwing it, over and over. Ten more
+// rounds outlast any ball that's in the air.
+fn can_repeat(performance: Performance, run: [Height]) -> Bool {
+  var tried = copy performance
+  for _ in 0..10 {
+    for height in run {
+      tried.throw(height) catch _ { return false }
+    }
+  }
+
+  not run.is_empty()
+}
+
+// Tries to keep the run, which is the throws that were made, and returns whether it was kept.
+fn check_keep(performance: Performance, run: [Height]) -> Bool {
+  var kept = copy performance, before = copy performance
+  kept.keep() catch _ {
+    expect not can_repeat(performance, run)
+    expect kept.flights(run.size, 40) == performance.flights(run.size, 40)
+    return false
+  }
+
+  expect can_repeat(performance, run) and kept.pattern.throws == run
+  expect kept.beat == before.beat and kept.schedule == before.schedule
+  expect kept.flights(run.size, 2 * run.size + 10).all(flight => flight.source is :pattern)
+  expect next_throws(kept, 2 * run.size) == digits(run).repeat(2)
+
+  while kept.beat > 0 {
+    kept.rewind()
+    before.rewind()
+    expect kept.schedule == before.schedule
+  }
+
+  // It's booked as on beat 1, as the message for a refusal says that it has to be.
+  expect performance.schedule.waits.sorted() == before.schedule.waits.sorted()
+  true
+}
+
+test "a run of up to three throws is kept exactly when she could go on repeating it" {
+  pattern = samples[each(0..samples.size)]
+  var runs: List<List<Height>> = [[]], kept_count = 0
+  while runs.pop() is some(run) {
+    performance = after_throws(pattern, run)
+    if check_keep(performance, run) { kept_count += 1 }
+    for height in 0..=9 {
+      if run.size < 3 and performance.schedule.is_free(height) { runs.push(run + [height]) }
+    }
+  }
+
+  expect kept_count > 0 or pattern.size > 3
+}
+
+type Moves = List<Move> where it.size <= 30
+
+test "she can try to keep her run again and again, after any moves" (
+  choice: Choice,
+  rounds: [Moves; 3],
+) {
+  var performance = performing(samples[choice]), run = List<Height>()
+  for moves in rounds {
+    for move in moves {
+      match move {
+        :step => {
+          run.push(performance.throw_on(performance.beat).height)
+          performance.step()
+        }
+        :rewind => if run.pop() is not none { performance.rewind() }
+        :throw(height) => {
+          performance.throw(height) catch _ { continue }
+          run.push(height)
+        }
+      }
+    }
+
+    _ = check_keep(performance, run)
+
+    // Following the plan to the end of a round gives a run that can be kept.
+    while run.is_empty()
+        or run.size % performance.pattern.throws.size != 0
+        or not performance.is_in_pattern() {
+      run.push(performance.throw_on(performance.beat).height)
+      performance.step()
+    }
+
+    expect check_keep(performance, run)
+    performance.keep()
+  }
+}

@@ -1,6 +1,6 @@
 // The state of the toy, and what the player can do to it.
 import ./pattern { Pattern }
-import ./performance { Performance }
+import ./performance { Performance, RunProblem }
 import ./routine { Routine }
 import ./schedule { Height, Refusal }
 
@@ -15,6 +15,9 @@ type Tempo = Int where 0 <= it < tempos.size
 // A screen for typing, with what has been typed on it.
 pub type Form = pattern(Text) | bridge(from: Text, to: Text) | routine(Text)
 
+// Something that she tried, and why it wasn't done.
+pub type Refused = throw(Height, Refusal) | keep(RunProblem)
+
 pub type App {
   // While a form is open, it hides the performance.
   pub form: Form? = none,
@@ -24,8 +27,8 @@ pub type App {
   // The last routine that she performed from its form, as she typed it.
   pub readonly typed_routine: Text = "",
   pub readonly is_playing: Bool = false,
-  // The height that she just tried, if it wasn't free.
-  pub readonly refused: (Height, Refusal)? = none,
+  // What she just tried, if it was refused.
+  pub readonly refused: Refused? = none,
   // How many ticks the picture is behind the performance. After a rewind it's ahead.
   pub readonly lag: Int = 0,
   tempo: Tempo = 3,
@@ -105,11 +108,21 @@ pub fn App.rewind(edit self) {
 pub fn App.throw(edit self, height: Height) {
   @pause()
   @performance.throw(height) catch refusal {
-    @refused = (height, refusal)
+    @refused = :throw(height, refusal)
     return
   }
 
   @lag = ticks_per_beat
+}
+
+pub fn App.keep(edit self) {
+  @pause()
+  @performance.keep() catch problem {
+    @refused = :keep(problem)
+    return
+  }
+
+  @routine = none
 }
 
 fn App.pause(edit self) {

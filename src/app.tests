@@ -11,7 +11,7 @@ fn App.wait(edit self, ticks: Int) {
 // The moment that the picture shows, in ticks.
 fn App.moment(self) -> Int { @performance.beat * ticks_per_beat - @lag }
 
-type Action = step | rewind | throw | refused_throw | open
+type Action = step | rewind | throw | refused_throw | keep | open
 
 // On any beat of the pattern 3, a 5 is free and a 1 isn't.
 fn App.act(edit self, action: Action) {
@@ -20,11 +20,12 @@ fn App.act(edit self, action: Action) {
     :rewind => @rewind()
     :throw => @throw(5)
     :refused_throw => @throw(1)
+    :keep => @keep()
     :open => @open(:pattern(""))
   }
 }
 
-test "stepping, rewinding, throwing or opening a form pauses the playing" {
+test "stepping, rewinding, throwing, keeping or opening a form pauses the playing" {
   var app = juggling("3")
   app.toggle_playing()
   app.wait(each(0, 5, 24))
@@ -58,10 +59,12 @@ test "opening a form finishes the throw in the picture" {
 }
 
 test "a refusal lasts until she does something else" {
+  (attempt, refused) =
+    each((Action.refused_throw, Refused.throw(1, :taken(1))), (:keep, :keep(:no_throws)))
   var app = juggling("3")
-  app.throw(1)
+  app.act(attempt)
   app.wait(24)
-  expect app.refused == (1, :taken(1))
+  expect app.refused == refused
 
   if each(none, Action.step, Action.rewind, Action.throw, Action.open) is some(action) {
     app.act(action)
@@ -91,4 +94,16 @@ test "a new pattern starts paused and a new routine playing, both at the speed t
 
   app.juggle(Pattern.parse("4"))
   expect not app.is_playing and app.beats_per_minute() == 160
+}
+
+test "keeping a run leaves her beat, her speed and the moment in the picture as they were" {
+  var app = juggling("531")
+  app.speed_up()
+  app.toggle_playing()
+  app.wait(each(25, 30, 36))
+
+  moment = app.moment()
+  app.keep()
+  expect app.refused is none and not app.is_playing and app.beats_per_minute() == 160
+  expect app.performance.beat == 3 and app.moment() == moment
 }

@@ -1,11 +1,13 @@
 // What the screen shows, and what each key does.
 import extra/term_ui as ui
 import ./app { App }
+import ./collision
 import ./footer
 import ./forms
 import ./heading
 import ./palette { ball_name }
 import ./pattern { digits }
+import ./performance { RunProblem }
 import ./schedule { Height, Refusal }
 import ./stage
 
@@ -13,6 +15,7 @@ const key_help = [
   ("→", "step"),
   ("←", "rewind"),
   ("0-9", "throw"),
+  ("k", "keep"),
   ("space", "play"),
   ("+-", "speed"),
   ("p", "pattern"),
@@ -66,6 +69,7 @@ fn show_performance(edit app: App) {
 fn handle_keys(edit app: App) {
   if ui.is_pressed(:right) { app.step() }
   if ui.is_pressed(:left) or ui.is_pressed(:backspace) { app.rewind() }
+  if ui.is_pressed(:char('k')) { app.keep() }
   if ui.is_pressed(:char(' ')) { app.toggle_playing() }
   if ui.is_pressed(:char('+')) or ui.is_pressed(:char('=')) { app.speed_up() }
   if ui.is_pressed(:char('-')) { app.slow_down() }
@@ -79,7 +83,8 @@ fn handle_keys(edit app: App) {
 }
 
 fn status(app: App) -> Text {
-  if app.refused is some((height, refusal)) { return explain_refusal(height, refusal) }
+  if app.refused is some(:throw(height, refusal)) { return explain_refusal(height, refusal) }
+  if app.refused is some(:keep(problem)) { return explain_run_problem(problem) }
   if app.is_playing { return "Playing at {app.beats_per_minute()} beats a minute." }
   describe_next_throw(app)
 }
@@ -106,6 +111,16 @@ fn explain_refusal(height: Height, refusal: Refusal) -> Text {
     :empty_hand => "No ball lands on this beat, so the only throw is 0."
     :must_throw => "A 0 is for an empty hand, and this one holds a ball."
     :taken(ball) => "That {height} would land on the same beat as ball {ball_name(ball)}."
+  }
+}
+
+fn explain_run_problem(problem: RunProblem) -> Text {
+  match problem {
+    :no_throws => "Make a throw first."
+    :not_a_pattern(reason) => "This run can't repeat. {collision.explain(reason)}"
+    :other_balls(needed, held) =>
+      "This run can't repeat: it needs {needed.with_noun("ball", "balls")}, and you have {held}."
+    :other_beats => "This run can't repeat: the beats ahead aren't booked as they were on beat 1."
   }
 }
 

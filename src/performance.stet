@@ -3,7 +3,8 @@ part performance_lemmas
 
 import ./bridge { late_balls_fit, leads }
 import ./pattern {
-  Pattern, Problem, are_waits_on, ball_count_is_constant, is_booked, landing, throw_is_free,
+  Pattern, Problem, are_waits_on, ball_count_is_constant, is_booked, landing, never_collides,
+  throw_is_free,
 }
 import ./routine { Routine }
 import ./schedule { Ball, Height, Refusal, Schedule, Wait, after_throw, is_possible, max_height }
@@ -119,7 +120,7 @@ spec fn is_planned_next(performance: Performance, throws: [Int]) -> Bool {
 pub fn Performance.new(take pattern: Pattern) -> Performance {
   claim result.pattern == old pattern and result.beat == 0 and result.departures.is_empty()
 
-  proof pattern_is_a_plan(pattern, pattern.schedule_on(0).waits)
+  proof pattern_is_a_plan(pattern, pattern.schedule_on(0).waits, 0)
   Performance { schedule: pattern.schedule_on(0), pattern }
 }
 
@@ -266,17 +267,49 @@ pub proof fn no_way_back_is_shorter(from: Schedule, pattern: Pattern, now: Size,
   bridge.late_balls_stay(from.waits, other, pattern.schedule_on(now + other.size).waits)
 }
 
-// Makes the throws so far the pattern, and forgets the later ones. No ball moves, so the new
-// pattern has to need the balls just where they are.
+// The throws that have been made, from the first beat on.
+spec fn run_of(performance: Performance) -> [Int] {
+  range_list(0, performance.beat)
+    .map(beat => planned_landing(performance.pattern, performance.departures, beat) - beat)
+}
+
+// Makes the throws so far the pattern, and forgets the later ones. No ball moves, so she has to be
+// in that pattern already, with no need for a bridge into it.
 pub fn Performance.keep(edit self) {
+  spec run = run_of(old self)
+  claim succeeds
+    == (run.size > 0 and never_collides(run) and are_waits_on(old @schedule.waits, run, run.size))
+  claim if fails { identical(self, old self) }
+
+  // The pattern has the throws that were made, on their beats, and no other throws are planned.
+  claim if succeeds { @pattern.throws == run }
+  claim if succeeds {
+    every beat: Int {
+      @throw_on(beat) == Throw { height: @pattern.height_on(beat), source: :pattern }
+    }
+  }
+
+  // No ball moves, on this beat or on any that she rewinds to.
+  claim @beat == old @beat and @schedule.waits == old @schedule.waits and @history == old @history
+
   if @beat == 0 { fail RunProblem.no_throws }
 
   throws = List.filled_by(@beat, beat => @throw_on(beat).height)
   kept = Pattern.new(throws) catch problem { fail RunProblem.not_a_pattern(problem) }
-  (needed, held) = (kept.ball_count(), @schedule.ball_count())
-  if needed != held { fail RunProblem.other_balls(needed, held) }
-  if @schedule.waits.sorted() != kept.schedule_on(@beat).waits { fail RunProblem.other_beats }
+  goal = kept.schedule_on(@beat)
+  proof ball_count_is_constant(kept, goal, @beat)
+  prove kept.throws == run
+  prove if are_waits_on(@schedule.waits, kept.throws, @beat) {
+    @schedule.ball_count() == kept.ball_count() and late_balls_fit(@schedule.waits, goal.waits, 0)
+  } by {
+    ball_count_is_constant(kept, @schedule, @beat)
+  }
 
+  way_in = bridge.shortest(@schedule, goal)
+    else fail RunProblem.other_balls(goal.ball_count(), @schedule.ball_count())
+  if not way_in.is_empty() { fail RunProblem.other_beats }
+
+  proof pattern_is_a_plan(kept, @schedule.waits, @beat)
   @pattern = kept
   @bridge_positions = []
   @departures = Map()

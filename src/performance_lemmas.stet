@@ -1,9 +1,9 @@
 // Why every throw of a performance is free, however it has been changed.
 part of performance
 
-proof fn pattern_is_a_plan(pattern: Pattern, waits: [Int]) {
-  require are_waits_on(waits, pattern.throws, 0)
-  claim are_planned_waits(waits, pattern, Map(), 0) and is_all_free(pattern, Map())
+proof fn pattern_is_a_plan(pattern: Pattern, waits: [Int], now: Int) {
+  require are_waits_on(waits, pattern.throws, now)
+  claim are_planned_waits(waits, pattern, Map(), now) and is_all_free(pattern, Map())
 
   prove every beat: Int { is_free_on(pattern, Map(), beat) } by { throw_is_free(pattern, beat) }
 }

@@ -299,10 +299,10 @@ pub fn Performance.keep(edit self) {
   goal = kept.schedule_on(@beat)
   proof ball_count_is_constant(kept, goal, @beat)
   prove kept.throws == run
+
+  // If she has the pattern's beats booked, neither of the failures below can happen.
   prove if are_waits_on(@schedule.waits, kept.throws, @beat) {
     @schedule.ball_count() == kept.ball_count() and late_balls_fit(@schedule.waits, goal.waits, 0)
-  } by {
-    ball_count_is_constant(kept, @schedule, @beat)
   }
 
   way_in = bridge.shortest(@schedule, goal)

@@ -37,6 +37,17 @@ fn main() {
   terminal.add("5".bytes)
   wait_for(terminal, edit screen, "Beat 2: B")
 
+  // A run has no limit on its length. This one takes over ten minutes to play at the top speed.
+  for hundreds in 1..=30 {
+    terminal.add("\x1b[C".repeat(100).bytes)
+    wait_for(terminal, edit screen, "Beat {hundreds * 100 + 2}:")
+  }
+
+  terminal.add("k".bytes)
+  wait_for(terminal, edit screen, "This run can't repeat")
+  terminal.add("31k".bytes)
+  wait_for(terminal, edit screen, "{"531".repeat(16)}53…")
+
   // Patterns have no limit on their length, so this pastes a very long one, and bridges from it.
   terminal.add("p".bytes)
   wait_for(terminal, edit screen, "Type some digits")

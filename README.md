@@ -14,6 +14,9 @@ It looks best at 80 by 24 or larger, in a font that has Braille dots.
 - **See a collision.** Press `p` and type `543`. All three throws land on beat 6, and are drawn in red.
 - **Change a throw, or improvise.** Rewind to any beat, and press a digit from the `free` row. In the
   pattern `3`, throw a `5`, and the toy plans `2 2` to get back. Follow it with →, or keep throwing.
+- **Keep a run.** In the pattern `3`, throw `5 3 1 4 4 1` and press `k`. Your throws from beat 1 become
+  the pattern `531441`. To repeat, a run has to end with the beats ahead booked as they were on beat 1.
+  If yours doesn't, the message says what's wrong, and you can throw on or rewind.
 - **Find a bridge.** While juggling `3`, press `b` and type `51`. The bridge is `4`, and the one back is
   `2`. Enter performs the whole routine.
 - **Make a routine.** Press `r` and type `3x4, 15x3, 441`, where an `x` gives a count of rounds. The toy
@@ -32,7 +35,7 @@ well-known patterns. Tab moves between fields, and Esc goes back.
 These are about the rules, from the point where your digits have been read to the point where
 something is drawn.
 - Two balls never land on the same beat.
-- You always have as many balls as the pattern has, however you step, rewind and throw.
+- You always have as many balls as the pattern has, however you step, rewind, throw and keep.
 - A row of digits is accepted exactly when none of its throws collide. If it's refused, each
   collision that's found is real, and none that starts in its first round is left out. On every beat
   of an accepted pattern, its throw is free and leads on to its next.
@@ -43,6 +46,10 @@ something is drawn.
   time, and no way with fewer throws does. Stepping, rewinding and throwing the planned height keep
   all the planned throws.
 - Rewinding puts every ball where it was, however far back you go.
+- A kept pattern has the throws that you made, on the beats where you made them, and only its throws
+  are planned after that. Keeping moves no ball, on your beat or on any that you rewind to.
+- A run is kept exactly when it has a throw, none of its throws collide as it repeats, and as a
+  pattern it has the same beats booked as you have. A refused one leaves the juggling as it was.
 - A bridge is found exactly when two patterns have the same number of balls. Its throws lead from
   the end of one into the start of the other, and no shorter bridge does.
 - Patterns make a routine exactly when there are two or more, and all have the same number of balls.
@@ -61,13 +68,16 @@ usual checks for overflow and for an index that's out of range.
 ## What's only tested
 - Reading what you type and handing it to the rules, and what each key does: pausing, speed, and
   stopping a rewind at beat 1. That includes a routine's commas and counts, giving the usual rounds
-  to a pattern with no count, which mistake is named, and what its form opens with.
+  to a pattern with no count, which mistake is named, and what its form opens with. It also includes
+  that `k` ends a routine, and what `b` and `r` offer after it.
 - Everything on the screen. The strip and the arcs are read cell by cell after generated moves, to
   check that each height, letter and arc is at its beat. The strip and a collision are checked to be
   in sight from 19 columns up. There are also tests of the colors, of each ball's path in the
   juggler's hands, of the heading's mark and of the messages. A routine's current part is checked to be
   in sight from 40 columns up.
-- Which collision you're told of, and the reason that's given for a refused throw.
+- Which collision you're told of, and the reason that's given for a refused throw or run.
+- That the runs which are kept are just those that you could go on repeating, and that they end with
+  the beats booked as on beat 1.
 - Which throws are marked as yours or as a bridge, and which ball each arc belongs to.
 - That the bridge chosen among several shortest is the one that NOTES.md describes, and that
   the starts chosen on a tie are too.

@@ -32,24 +32,23 @@ well-known patterns. Tab moves between fields, and Esc goes back.
 | throw | The throws made and planned. Yours are yellow, the way back is cyan, and a bridge is magenta |
 
 ## What's proved
-These are about the rules, from the point where your digits have been read to the point where
-something is drawn.
+The proofs cover the juggling itself. Reading your keys and drawing the screen are only tested.
 - Two balls never land on the same beat.
 - You always have as many balls as the pattern has, however you step, rewind, throw and keep.
-- A row of digits is accepted exactly when none of its throws collide. If it's refused, each
-  collision that's found is real, and none that starts in its first round is left out. On every beat
-  of an accepted pattern, its throw is free and leads on to its next.
-- Your throw is accepted exactly when it's possible, and a refused one leaves the juggling as it was.
-- Every throw that's made or planned is free on its beat, the way back included. So no step or rewind
-  can meet a collision, and nor can the pictures as they look ahead and behind.
-- After you change a throw, the plan is a way back and then the pattern. It rejoins the pattern in
-  time, and no way with fewer throws does. Stepping, rewinding and throwing the planned height keep
-  all the planned throws.
+- A row of digits is accepted exactly when none of its throws collide, and then it can be juggled
+  forever. If it's refused, the toy finds every collision that starts in its first round, and no
+  false ones.
+- Your throw is accepted exactly when it's possible: a ball in the hand has to go to a beat that no
+  other has booked, and an empty hand has to throw a 0. A refused throw leaves the juggling as it was.
+- Every throw that's made or planned is possible on its beat, the way back included.
+- After you change a throw, the toy plans a way back, and then the pattern. You rejoin the pattern at
+  the place that it would have reached anyway, and no fewer throws could do that.
+- Stepping, rewinding and throwing the planned height keep all the planned throws.
 - Rewinding puts every ball where it was, however far back you go.
 - A kept pattern has the throws that you made, on the beats where you made them, and only its throws
   are planned after that. Keeping moves no ball, on your beat or on any that you rewind to.
-- A run is kept exactly when it has a throw, none of its throws collide as it repeats, and as a
-  pattern it has the same beats booked as you have. A refused one leaves the juggling as it was.
+- A run of one or more throws is kept exactly when it doesn't collide as it repeats, and your balls
+  have booked just the beats that it needs to start again. A refused run leaves the juggling as it was.
 - A bridge is found exactly when two patterns have the same number of balls. Its throws lead from
   the end of one into the start of the other, and no shorter bridge does.
 - Patterns make a routine exactly when there are two or more, and all have the same number of balls.
@@ -58,7 +57,7 @@ something is drawn.
   each comes only the bridge that `b` gives into the next, and from the last into the first. `b` keeps
   the patterns as typed, and `r` changes only the digit that each starts on.
 - In a routine from `r`, no other choice of starts and bridges has fewer bridge throws.
-- The usual number of rounds, which `b` uses, is the least that makes two rounds and 8 beats.
+- `b` gives each pattern the usual number of rounds: two, or as many more as it takes to last 8 beats.
 
 ## What's checked as it runs
 No rule above rests on such a check. The toy still checks each throw as it's made and each routine as

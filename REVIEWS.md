@@ -36,3 +36,36 @@ None of these breaks the spec or the notes, but a player could be hurt or puzzle
 5. **A long pattern's place goes out of sight on a narrow terminal,** as NOTES.md says, and `k` makes
    long patterns common. At 40 columns, keep 120 throws of `531` and rewind to beat 50. The heading
    has only the first 28 digits, and no mark.
+
+## 2027-01-07, a second look, where the first didn't go (3ea48a0)
+**No bug found.**
+
+### What I tried
+All of it was typed into the built program on a terminal. I didn't check what README.md calls proved.
+- About 14,400 frames with balls in flight, under random keys, with 0 to 9 balls and at 19 to 132
+  columns. Both pictures had the right number of balls, each kept its color, and no old cell was left.
+- 1,103 colliding rows of 4 to 1,200 digits, in `p`, `b` and `r`, at seven widths. The words, the red
+  throws, the cross and the beat numbers agreed with a separate model.
+- Editing in the forms: cursor keys, suggestions, Tab, the mouse, undo, bad UTF-8 and huge counts. Keys
+  gave the same screen whether they came one at a time or all at once.
+- All seven speeds against a clock. Playing also kept time with a key held down, a pattern of 99,000
+  digits and a routine of 198,000 beats. It fell behind with 999,000 digits: about 225 for 280.
+- Ctrl-Z and `fg` while playing, signals that end it, terminals without color, and ones of 8 to 14 rows.
+
+### For the owner to decide
+None of these gives a wrong answer by the spec, but a player could be hurt or puzzled by them.
+1. **A missing comma gives another routine, with no warning.** In `r`, `3x2 3, 51` is accepted as 23
+   rounds of 3 and then 51, since spaces are ignored even inside a count. Pasted line breaks become
+   spaces, so patterns on lines of their own run together too. The write-out does show what was
+   understood. Should a space between two digits of a count be refused?
+2. **One key loses what she has typed.** In `p`, type `531441` and press ↓. It becomes `31`, and undo
+   doesn't bring it back. That's easier to do in `b`, where ↓ looks like the way to the second field.
+   In `r`, perform `3,51`, open `r`, add `,441` and press Esc. The next `r` has only `3,51`.
+3. **On a short terminal, the strip is cut before the help is.** With `3,51` in `r`, 80 by 10 loses the
+   beat numbers, and 80 by 8 the throws too. At 19 by 12, juggling shows six lines of key help but no
+   free heights, and `543` has no picture and only part of its message. README.md gives a least width,
+   19 columns, but no least height.
+4. **`+` and `-` show nothing while paused.** They do change the speed, which she finds out when she
+   next plays.
+5. **In a very long routine, moving the cursor is as slow as typing.** With ten patterns of 200 digits
+   in `r`, 300 presses of ← took about 10 s, though the text didn't change.

@@ -1,10 +1,7 @@
 # Notes
 
 ## Open questions about the spec
-- Which runs can't `k` keep? Its ticket names only beat 1. For now it also refuses any run that can't
-  be repeated from where the balls are, since keeping one would break rule 1, 2 or 5. That includes
-  some whose digits `p` accepts: after a 5 in the pattern 3, the run `5` needs five balls. Should `k`
-  add throws to close such a run? It doesn't, since the ticket's run ends at the last throw made.
+None.
 
 ## Rules that must always hold
 1. Two balls never land on the same beat.
@@ -47,7 +44,8 @@
   even rewound ones. Her beat, her speed and each ball's landing stay as they were.
 - `k` keeps a run only if it ends with the same beats ahead booked as on beat 1, by whichever balls.
   Otherwise it only pauses, and names the first of these that's wrong: no throw yet, the throws that
-  would collide as the run repeats, another number of balls, or other booked beats.
+  would collide as the run repeats, another number of balls, or other booked beats. It adds no throws
+  to close a run, and refuses even one whose digits `p` accepts, such as `5` from the pattern 3.
 - A kept pattern is drawn as if it had always been going too, so the arcs from before beat 1 may
   change. They come down on the same beats.
 - `b` joins two patterns exactly as typed, from the end of one to the start of the other. So 3 to 51

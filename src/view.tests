@@ -240,6 +240,11 @@ test "a routine is written out and counted as she types it" {
       "3 patterns, 3 bridge throws, 29 beats.",
     ),
     ("3, 15", "3 ×8 → bridge 4 → 51 ×4 → bridge 2", "2 patterns, 2 bridge throws, 18 beats."),
+    (
+      "3 x 23 , 5 1",
+      "3 ×23 → bridge 4 → 51 ×4 → bridge 2",
+      "2 patterns, 2 bridge throws, 33 beats.",
+    ),
     ("3x1, 3x1", "3 ×1 → 3 ×1", "2 patterns, 0 bridge throws, 2 beats."),
   )
   var toy = juggling("3")
@@ -310,6 +315,19 @@ test "a routine's first mistake is named, and Enter does nothing" {
   var toy = juggling("3")
   screen = toy.press("r{typed}")
   expect has_line(screen, message) and toy.press("\r") == screen
+}
+
+test "a missing comma after a count is refused, and Enter does nothing" {
+  (typed, number) = each(("3x2 3, 51", 1), ("3x2 441, 51", 1), ("3, 51x2 3x4", 2))
+  var toy = juggling("3")
+  screen = toy.press("r{typed}")
+  expect has_line(screen, "Pattern {number}: A count can't have a space in it. Is a comma missing?")
+  expect toy.press("\r") == screen
+}
+
+test "an entry's collision is named before a space in its count" {
+  var toy = juggling("3")
+  expect toy.press("r543x2 3, 51").contains("Pattern 1: Collision: the 5 on beat 1")
 }
 
 test "a collision in a routine is explained and drawn" {

@@ -19,6 +19,36 @@ test "a count is a number from 1 to 99, and nothing else" {
 
 expect read_routine("3, 51x{"9".repeat(30)}") fails :bad_count(1)
 
+const three_ball_patterns = ["3", "51", "441", "50505"]
+const spaces = ["", " ", "  ", "\t", "\u{a0}", "\u{3000}"]
+
+type Space = Int where 0 <= it < spaces.size
+type ThreeBalls = Int where 0 <= it < three_ball_patterns.size
+
+// An entry that she means, and how she types it. A space may stand in for the comma after it.
+data Meant { pattern: ThreeBalls, rounds: Rounds, space: Space, has_comma: Bool }
+
+type AllMeant = List<Meant> where 2 <= it.size <= 4
+
+fn Meant.typed(self) -> Text {
+  space = spaces[@space]
+  throws = three_ball_patterns[@pattern].char_list().map(digit => "{digit}").join(space)
+  "{space}{throws}{space}x{space}{@rounds}{space}"
+}
+
+test "however she spaces it, a routine has the counts that she meant, or is refused" (
+  meant: AllMeant,
+) {
+  last = each("3", "51x2")
+  text = meant.map(entry => entry.typed() + if entry.has_comma { "," } else { " " }).join("") + last
+  if meant.all(entry => entry.has_comma) {
+    rounds = read_routine(text).entries.map(entry => entry.rounds)
+    expect rounds[..rounds.size - 1] == meant.map(entry => entry.rounds)
+  } else {
+    expect read_routine(text) fails _
+  }
+}
+
 test "an entry needs digits, and only an x can follow them" {
   expect read_routine("") fails :bad_pattern(0, :empty)
   expect read_routine("x4, 3") fails :bad_pattern(0, :empty)

@@ -52,14 +52,16 @@ None.
   and 3 to 15 have different bridges.
 - Every routine bridges from its last pattern back to its first, and loops.
 - `r` takes two or more patterns with commas between them. Each may end in `x` and a count of rounds
-  from 1 to 99. Spaces are ignored even inside a count, and so are its leading zeros. `X` and `×`
-  are refused, like any other character that isn't a digit.
+  from 1 to 99, whose leading zeros are ignored. `X` and `×` are refused, like any other character
+  that isn't a digit.
+- `r` refuses spaces between two digits anywhere after an entry's `x`, and asks if a comma is missing.
 - With no count, a routine repeats a pattern at least twice, and for at least 8 beats.
 - `r` may start each pattern on any of its digits, and shows it that way everywhere but in the field.
   Each bridge is the one that `b` gives for the patterns as shown. If several choices have the fewest
   bridge throws, the first pattern starts on the earliest digit that it can, then the second, and so on.
-- `r` names the first of these that's wrong: the leftmost bad entry (its digits before its count), one
-  entry alone, or the leftmost entry whose number of balls isn't the first's.
+- `r` names the first of these that's wrong: the leftmost bad entry (its digits, then a space in its
+  count, then the count's range), one entry alone, or the leftmost entry whose number of balls isn't
+  the first's.
 - `r` opens with the last routine that she performed from it, as she typed it, whatever she has
   juggled since. ↑ and ↓ do nothing there, since a suggestion would replace the whole routine.
 - `r` writes the routine out with long patterns cut short, as in the heading. If it has too many lines

@@ -21,6 +21,8 @@ It looks best at 80 by 24 or larger, in a font that has Braille dots.
   `2`. Enter performs the whole routine.
 - **Make a routine.** Press `r` and type `3x4, 15x3, 441`, where an `x` gives a count of rounds. The toy
   starts each pattern on the digit that needs the fewest bridge throws in all, so `15` becomes `51`.
+  Only a comma ends a pattern, so `531 441` is one pattern. Spaces are ignored, except between the
+  digits of a count: `3x2 3` is refused, since a comma is probably missing.
 
 `+` and `-` change the speed, and `q` quits. While you type for `p` or `b`, ↑ and ↓ go through
 well-known patterns. Tab moves between fields, and Esc goes back.

@@ -111,6 +111,8 @@ expect bridge_throws(1) == "1 bridge throw"
 fn show_mistake(mistake: Mistake, keys: [(Str, Str)]) {
   (message, style): (Text, Style) = match mistake {
     :bad_pattern(at, problem) => return show_problem("Pattern {at + 1}: ", problem, tricks, keys)
+    :space_in_count(at) =>
+      ("Pattern {at + 1}: A count can't have a space in it. Is a comma missing?", palette.alarm)
     :bad_count(at) => ("Pattern {at + 1}: The count must be from 1 to 99.", palette.alarm)
     :alone => ("Add a comma and another pattern.", palette.plain)
     :other_balls(at, count, first_count) => (

@@ -6,6 +6,7 @@ import ./routine { Entry, Rounds, Routine, have_same_balls, usual_rounds }
 // `at` is the position of an entry, counting from 0.
 pub type Mistake =
   | bad_pattern(at: Size, problem: Problem)
+  | space_in_count(at: Size)
   | bad_count(at: Size)
   | alone
   | other_balls(at: Size, balls: Size, first_balls: Size)
@@ -20,23 +21,25 @@ pub fn read_routine(text: Str) -> Routine {
 fn read_entry(text: Str, at: Size) -> Entry {
   (throws, count) = text.cut('x')
   pattern = Pattern.parse(throws) catch problem { fail Mistake.bad_pattern(at, problem) }
-  rounds = if count is some(written) {
-    read_rounds(written) else fail Mistake.bad_count(at)
-  } else {
-    usual_rounds(pattern)
-  }
-
+  rounds = if count is some(written) { read_rounds(written, at) } else { usual_rounds(pattern) }
   Entry { pattern, rounds }
 }
 
-// Reads digits, which may have spaces between them as a pattern's may.
-fn read_rounds(text: Str) -> Rounds? {
-  var digits = ""
+// Spaces are ignored, unless they're between two digits. There she has probably left out a comma.
+fn read_rounds(text: Str, at: Size) -> Rounds {
+  var count = "", follows_digit = false, follows_space = false
   for char in text.chars {
-    if not char.is_space() { digits.push_char(char) }
+    if char.is_digit() and follows_digit and follows_space { fail Mistake.space_in_count(at) }
+
+    follows_space = char.is_space()
+    if not follows_space {
+      count.push_char(char)
+      follows_digit = char.is_digit()
+    }
   }
 
-  Rounds.of(try digits.parse_digits(10))
+  number = count.parse_digits(10) else fail Mistake.bad_count(at)
+  Rounds.of(number) else fail Mistake.bad_count(at)
 }
 
 fn routine_of(entries: [Entry]) -> Routine {

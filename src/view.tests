@@ -128,6 +128,25 @@ test "the arrows go through the suggestions" {
   expect toy.press("{up}{up}\r").starts_with(" 97531")
 }
 
+test "her own text is one more stop among the suggestions, and an empty field isn't" {
+  var toy = Toy.new()
+  _ = toy.press("531 441")
+  for (key, text) in [(down, "31"), (up, "531 441"), (up, "97531"), (down, "531 441")] {
+    expect has_line(toy.press(key), "Pattern  {text}")
+  }
+
+  toy = Toy.new()
+  expect row(toy.press(down), "Pattern") == "31" and row(toy.press(up), "Pattern") == "97531"
+}
+
+test "each end of a bridge holds its own text, even one that the form opened with" {
+  var toy = juggling("3")
+  expect row(toy.press("531441kb7131{down}"), "To") == "3"
+  expect row(toy.press("\t{down}"), "From") == "31"
+  expect row(toy.press(up), "From") == "531441"
+  expect row(toy.press("\t{up}"), "To") == "7131"
+}
+
 test "leaving the form goes back to the performance as it was" {
   var toy = juggling("441")
   before = toy.press("{right}5")

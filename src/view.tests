@@ -1,6 +1,8 @@
 // A Session runs the view with no terminal.
 import extra/tui
 import ./helpers { Cell, Choice, Move, cells_of, performing, samples }
+import ./pattern { Pattern }
+import ./repertoire { tricks }
 
 const right = "\x1b[C"
 const left = "\x1b[D"
@@ -145,6 +147,72 @@ test "each end of a bridge holds its own text, even one that the form opened wit
   expect row(toy.press("\t{down}"), "From") == "31"
   expect row(toy.press(up), "From") == "531441"
   expect row(toy.press("\t{up}"), "To") == "7131"
+}
+
+// Some of these are suggestions, and some have suggestions of their own for To.
+const drafts = ["", "3", "4", "51", "71", "7131", "531441", "543", "é"]
+
+type Draft = Int where 0 <= it < drafts.size
+type Typing = retype(Draft) | backspace | home | next | previous | switch
+type Typings = List<Typing> where it.size <= 12
+
+fn Toy.text_in(edit self, title: Str) -> Text {
+  screen = @screen()
+  typed = screen.lines().filter_map(line => line.strip_prefix(" {title}"))[0]
+  "{typed.trim()}"
+}
+
+fn suggestions_for(title: Str, from: Str) -> List<Text> {
+  if title != "To" { return tricks.map(trick => trick.digits) }
+
+  first = Pattern.parse(from) catch _ { return [] }
+  tricks
+    .filter(trick => trick.balls == first.ball_count() and trick.digits != digits(first.throws))
+    .map(trick => trick.digits)
+}
+
+test "whatever she did before, the arrows go round the suggestions and what she last typed" (
+  typings: Typings,
+) {
+  var toy = juggling("531441")
+  (key, titles): (Str, List<Str>) = each(("p", ["Pattern"]), ("b", ["To", "From"]))
+  toy.session.send_keys(key)
+  var own = titles.map(title => toy.text_in(title)), focus = 0
+  for typing in typings {
+    match typing {
+      :retype(draft) => {
+        // Ctrl-E and Ctrl-U clear the field.
+        toy.session.send_keys("\x05\x15{drafts[draft]}")
+        own[focus] = drafts[draft]
+      }
+      :backspace => {
+        toy.session.send_keys("\x05\x7f")
+        own[focus] = toy.text_in(titles[focus])
+      }
+      :home => toy.session.send_keys("\x01")
+      :next => toy.session.send_keys(down)
+      :previous => toy.session.send_keys(up)
+      :switch => {
+        toy.session.send_keys("\t")
+        focus = (focus + 1) % titles.size
+      }
+    }
+  }
+
+  title = titles[focus]
+  var stops = suggestions_for(title, if key == "b" { toy.text_in("From") } else { "" })
+  if not own[focus].is_empty() { stops.push_unique(own[focus]) }
+
+  arrow = each(down, up)
+  var seen = List<Text>()
+  for _ in stops {
+    toy.session.send_keys(arrow)
+    seen.push(toy.text_in(title))
+  }
+
+  if arrow == up { seen.reverse() }
+  start = stops.find_where(stop => seen[0] == stop) else 0
+  expect seen == stops[start..] + stops[..start]
 }
 
 test "leaving the form goes back to the performance as it was" {

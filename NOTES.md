@@ -20,6 +20,7 @@ None.
    between them.
 10. In a routine from `r`, no other choice of starts and bridges has fewer bridge throws.
 11. A kept pattern has the throws that I made, on the beats where I made them.
+12. Looking through suggestions never loses what I typed.
 
 ## Other rules that a player would notice
 - A pattern starts already in the air, as if it had always been going. Beat 1 is as far as she can
@@ -48,6 +49,10 @@ None.
   to close a run, and refuses even one whose digits `p` accepts, such as `5` from the pattern 3.
 - A kept pattern is drawn as if it had always been going too, so the arcs from before beat 1 may
   change. They come down on the same beats.
+- In `p` and `b`, her own text, typed or opened with, is one more stop among its field's suggestions,
+  after the last and before the first. Each field holds its own until she edits that field or leaves
+  the form, and moving the cursor isn't an edit. An empty field adds no stop, and nor does text that's
+  exactly one of the field's suggestions at the time.
 - `b` joins two patterns exactly as typed, from the end of one to the start of the other. So 3 to 51
   and 3 to 15 have different bridges.
 - Every routine bridges from its last pattern back to its first, and loops.

@@ -25,7 +25,7 @@ It looks best at 80 by 24 or larger, in a font that has Braille dots.
   digits of a count: `3x2 3` is refused, since a comma is probably missing.
 
 `+` and `-` change the speed, and `q` quits. While you type for `p` or `b`, ↑ and ↓ go through
-well-known patterns. Tab moves between fields, and Esc goes back.
+well-known patterns, and back to your own text. Tab moves between fields, and Esc goes back.
 
 | Row of the strip | What it shows |
 |-|-|

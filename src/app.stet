@@ -1,4 +1,5 @@
 // The state of the toy, and what the player can do to it.
+import ./field { Field }
 import ./pattern { Pattern }
 import ./performance { Performance, RunProblem }
 import ./routine { Routine }
@@ -13,7 +14,7 @@ const tempos = [40, 60, 90, 120, 160, 210, 280]
 type Tempo = Int where 0 <= it < tempos.size
 
 // A screen for typing, with what has been typed on it.
-pub type Form = pattern(Text) | bridge(from: Text, to: Text) | routine(Text)
+pub type Form = pattern(Field) | bridge(from: Field, to: Field) | routine(Text)
 
 // Something that she tried, and why it wasn't done.
 pub type Refused = throw(Height, Refusal) | keep(RunProblem)
@@ -37,7 +38,7 @@ pub type App {
 // The toy begins by asking for a pattern. Behind that is the cascade, in case she doesn't give one.
 pub fn App.new() -> App {
   cascade = Pattern.new([3]) catch _ { panic("3 is a pattern") }
-  App { form: :pattern(""), performance: Performance.new(cascade) }
+  App { form: :pattern(Field("")), performance: Performance.new(cascade) }
 }
 
 pub fn App.open(edit self, take form: Form) {

@@ -21,7 +21,7 @@ fn App.act(edit self, action: Action) {
     :throw => @throw(5)
     :refused_throw => @throw(1)
     :keep => @keep()
-    :open => @open(:pattern(""))
+    :open => @open(:pattern(Field("")))
   }
 }
 
@@ -54,7 +54,7 @@ test "the picture moves a tick at a time, in the direction that she went" {
 test "opening a form finishes the throw in the picture" {
   var app = juggling("3")
   app.step()
-  app.open(:pattern(""))
+  app.open(:pattern(Field("")))
   expect app.moment() == 12
 }
 

@@ -2,6 +2,7 @@
 import extra/term_ui as ui
 import extra/tui { Run, Style }
 import ./collision
+import ./field { Field }
 import ./footer
 import ./heading
 import ./notation { Mistake, read_routine }
@@ -15,13 +16,13 @@ import ./stage
 import ./strip
 
 // Returns the pattern once she has entered one.
-pub fn ask_for_pattern(edit typed: Text) -> Pattern? {
+pub fn ask_for_pattern(edit typed: Field) -> Pattern? {
   ui.label("Juggling Beat by Beat", style: strong)
   ui.text("Each digit says how many beats pass before that ball is thrown again.", style: muted)
-  is_entered = field("Pattern", edit typed, tricks)
+  is_entered = suggesting_input("Pattern", edit typed, tricks)
 
   keys = [("enter", "juggle"), ("↑↓", "suggestions"), ("esc", "back"), ("q", "quit")]
-  pattern = Pattern.parse(typed) catch problem {
+  pattern = Pattern.parse(typed.text) catch problem {
     show_problem("", problem, tricks, keys)
     return none
   }
@@ -32,11 +33,11 @@ pub fn ask_for_pattern(edit typed: Text) -> Pattern? {
 }
 
 // Returns the routine once she has entered two patterns that can be bridged.
-pub fn ask_for_bridge(edit from: Text, edit to: Text) -> Routine? {
+pub fn ask_for_bridge(edit from: Field, edit to: Field) -> Routine? {
   ui.label("Find a bridge between two patterns", style: strong)
-  if field("From", edit from, tricks) { ui.focus("To") }
-  partners = partners_of(from)
-  is_entered = field("To", edit to, partners)
+  if suggesting_input("From", edit from, tricks) { ui.focus("To") }
+  partners = partners_of(from.text)
+  is_entered = suggesting_input("To", edit to, partners)
   ui.autofocus("To")
 
   keys = [
@@ -46,12 +47,12 @@ pub fn ask_for_bridge(edit from: Text, edit to: Text) -> Routine? {
     ("esc", "back"),
     ("q", "quit"),
   ]
-  first = Pattern.parse(from) catch problem {
+  first = Pattern.parse(from.text) catch problem {
     show_problem("From: ", problem, tricks, keys)
     return none
   }
 
-  second = Pattern.parse(to) catch problem {
+  second = Pattern.parse(to.text) catch problem {
     show_problem("To: ", problem, partners, keys)
     return none
   }
@@ -79,7 +80,7 @@ pub fn ask_for_routine(edit typed: Text) -> Routine? {
   )
 
   // A suggestion would replace all that she has typed, so the arrows have none.
-  is_entered = field("Routine", edit typed, [])
+  is_entered = input("Routine", edit typed)
 
   keys = [("enter", "perform"), ("esc", "back"), ("q", "quit")]
   routine = read_routine(typed) catch mistake {
@@ -137,22 +138,26 @@ fn bridge_text(throws: [Height]) -> Text {
 }
 
 // Returns true at Enter.
-fn field(title: Str, edit typed: Text, suggestions: [Trick]) -> Bool {
+fn input(title: Str, edit typed: Text) -> Bool {
   var is_entered = false
   ui.row(() => {
     ui.label(title, style: if ui.has_focus(title) { strong } else { muted }, width: :fixed(9))
     is_entered = ui.text_input(title, edit typed)
   })
 
-  // Down goes through the suggestions in the order that they're listed, and Up goes back.
-  if ui.has_focus(title) and not suggestions.is_empty() {
-    at = suggestions.find_where(trick => trick.digits == typed)
-    if ui.is_pressed(:down) {
-      typed = suggestions[((at else -1) + 1) % suggestions.size].digits
-    }
+  is_entered
+}
 
+// Down goes through the suggestions in the order that they're listed, and Up goes back.
+fn suggesting_input(title: Str, edit field: Field, suggestions: [Trick]) -> Bool {
+  var typed = copy field.text
+  is_entered = input(title, edit typed)
+  field.retype(typed)
+
+  if ui.has_focus(title) {
+    if ui.is_pressed(:down) { field.browse(suggestions.map(trick => trick.digits), :next) }
     if ui.is_pressed(:up) {
-      typed = suggestions[((at else 0) - 1).floor_mod(suggestions.size)].digits
+      field.browse(suggestions.map(trick => trick.digits), :previous)
     }
   }
 

@@ -5,3 +5,6 @@ test "every trick is a pattern, with the balls that it says" {
     expect Pattern.parse(trick.digits).ball_count() == trick.balls
   }
 }
+
+// The arrows would never get past a suggestion that's there twice.
+expect Set.of(tricks.map(trick => trick.digits)).size == tricks.size

@@ -2,6 +2,7 @@
 import extra/term_ui as ui
 import ./app { App }
 import ./collision
+import ./field { Field }
 import ./footer
 import ./forms
 import ./heading
@@ -73,8 +74,11 @@ fn handle_keys(edit app: App) {
   if ui.is_pressed(:char(' ')) { app.toggle_playing() }
   if ui.is_pressed(:char('+')) or ui.is_pressed(:char('=')) { app.speed_up() }
   if ui.is_pressed(:char('-')) { app.slow_down() }
-  if ui.is_pressed(:char('p')) { app.open(:pattern("")) }
-  if ui.is_pressed(:char('b')) { app.open(:bridge(digits(app.latest_pattern().throws), "")) }
+  if ui.is_pressed(:char('p')) { app.open(:pattern(Field(""))) }
+  if ui.is_pressed(:char('b')) {
+    app.open(:bridge(Field(digits(app.latest_pattern().throws)), Field("")))
+  }
+
   if ui.is_pressed(:char('r')) { app.open(:routine(app.typed_routine)) }
 
   for height, digit in "0123456789".bytes {

@@ -311,6 +311,9 @@ test "both ends of a bridge can be typed, and a collision says which it's in" {
   expect toy.press("\r").starts_with(" 71 ×4 → bridge 23 → 4 ×8 → bridge 56")
 }
 
+// The screen's words, wherever its lines were broken.
+fn prose(screen: Str) -> Text { screen.words().list().join(" ") }
+
 fn has_line(screen: Str, text: Str) -> Bool { screen.lines().any(line => line.trim() == text) }
 
 test "a routine is written out and counted as she types it" {
@@ -577,6 +580,17 @@ test "when k can't keep a run, it says why in red, and the picture stays as it w
   at = after.find_where(line => line.trim() == message) else panic("it doesn't say {message}")
   expect after[..at] == before[..at]
   expect toy.frame().runs()[at].any(run => run.style == palette.alarm)
+}
+
+test "a run that would collide is refused in words that suppose it started again" {
+  (pattern, throws, supposing) = each(
+    ("51", "2333", "5, the 3 on beat 4 and the 2 on beat 5 would both land on beat 7."),
+    ("3", "52", "3, the 5 on beat 1 and the 2 on beat 4 would both land on beat 6."),
+    ("3", "5550", "5, the 5 on beat 3 would land on beat 8, where the 0 needs an empty hand."),
+  )
+  var toy = juggling(pattern)
+  expect prose(toy.press("{throws}k"))
+    .contains("This run can't repeat. If it started again on beat {supposing}")
 }
 
 test "a routine is only paused when its run can't be kept" {

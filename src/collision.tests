@@ -1,4 +1,4 @@
-import ./helpers { cells_of }
+import ./helpers { cells_of, first_mishap }
 import ./pattern { Pattern }
 
 fn problem_in(text: Str) -> Problem {
@@ -18,18 +18,6 @@ test "the explanation names each throw that lands on the beat" {
 test "a low throw that collides sooner is explained, and not a high one before it" {
   expect explain(problem_in("921"))
     == "Collision: the 2 on beat 2 and the 1 on beat 3 both land on beat 4."
-}
-
-// Makes the throws one by one, and returns the first beat that two of them land on, with the beats
-// that they were made on. A 0 lands on its own beat, and the beats count from 1.
-fn first_mishap(throws: [Height]) -> (Int, List<Int>)? {
-  var arrivals = Map<Int, List<Int>>()
-  for beat in 1..=throws.size + 9 {
-    arrivals.get_or_insert(beat + throws[(beat - 1) % throws.size], []).push(beat)
-    if arrivals.get(beat) is some(thrown) and thrown.size > 1 { return (beat, thrown) }
-  }
-
-  none
 }
 
 const digit_set = ascii_set("0123456789")

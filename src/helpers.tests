@@ -50,6 +50,18 @@ pub fn next_states(state: Int) -> List<Int> {
   states
 }
 
+// Makes the throws one by one, and returns the first beat that two of them land on, with the beats
+// that they were made on. A 0 lands on its own beat, and the beats count from 1.
+pub fn first_mishap(throws: [Height]) -> (Int, List<Int>)? {
+  var arrivals = Map<Int, List<Int>>()
+  for beat in 1..=throws.size + 9 {
+    arrivals.get_or_insert(beat + throws[(beat - 1) % throws.size], []).push(beat)
+    if arrivals.get(beat) is some(thrown) and thrown.size > 1 { return (beat, thrown) }
+  }
+
+  none
+}
+
 pub data Cell { column: Int, row: Int, char: Char, style: Style }
 
 pub fn Cell.has_dots(self) -> Bool { 0x2800 <= Int(@char) <= 0x28ff }

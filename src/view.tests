@@ -1,6 +1,6 @@
 // A Session runs the view with no terminal.
 import extra/tui
-import ./helpers { Cell, Choice, Move, cells_of, performing, samples }
+import ./helpers { Cell, Choice, Move, cells_of, first_mishap, performing, samples }
 import ./pattern { Pattern }
 import ./repertoire { tricks }
 
@@ -248,6 +248,14 @@ test "typing the pattern's own throw isn't leaving the pattern" {
 
 type Moves = List<Move> where it.size <= 20
 
+fn Toy.make(edit self, move: Move) {
+  match move {
+    :step => @app.step()
+    :rewind => @app.rewind()
+    :throw(height) => @app.throw(height)
+  }
+}
+
 test "the heading has a mark just when she's juggling as if she had changed nothing" (
   choice: Choice,
   moves: Moves,
@@ -256,12 +264,7 @@ test "the heading has a mark just when she's juggling as if she had changed noth
 
   // Rewinding to the start at the end passes each throw again.
   for move in moves + List.filled(moves.size, Move.rewind) {
-    match move {
-      :step => toy.app.step()
-      :rewind => toy.app.rewind()
-      :throw(height) => toy.app.throw(height)
-    }
-
+    toy.make(move)
     actual = copy toy.app.performance
     var unchanged = performing(samples[choice])
     while unchanged.beat < actual.beat { unchanged.step() }
@@ -591,6 +594,30 @@ test "a run that would collide is refused in words that suppose it started again
   var toy = juggling(pattern)
   expect prose(toy.press("{throws}k"))
     .contains("This run can't repeat. If it started again on beat {supposing}")
+}
+
+test "k names throws that she hasn't made only as what would follow from starting again" (
+  choice: Choice,
+  moves: Moves,
+) {
+  var toy = juggling(samples[choice])
+  for move in moves {
+    toy.make(move)
+    beat = toy.app.performance.beat
+    if beat == 0 { continue }
+
+    run = toy.app.performance.flights(beat, 0).map(flight => flight.height)
+    (landing, beats) = first_mishap(run) else continue
+    names = beats
+      .filter(each => each != landing)
+      .map(each => "the {run[(each - 1) % beat]} on beat {each}")
+    verb = if names.size == 1 { "would land" } else { "would both land" }
+
+    toy.session.send_keys("k")
+    expect prose(toy.screen()).contains(
+      "If it started again on beat {beat + 1}, {names.join(" and ")} {verb} on beat {landing}"
+    )
+  }
 }
 
 test "a routine is only paused when its run can't be kept" {

@@ -47,6 +47,8 @@ None.
   Otherwise it only pauses, and names the first of these that's wrong: no throw yet, the throws that
   would collide as the run repeats, another number of balls, or other booked beats. It adds no throws
   to close a run, and refuses even one whose digits `p` accepts, such as `5` from the pattern 3.
+- A run's collision is worded as what would happen if the run started again on her beat, since the
+  strip goes on showing the planned throws.
 - A kept pattern is drawn as if it had always been going too, so the arcs from before beat 1 may
   change. They come down on the same beats.
 - In `p` and `b`, her own text, typed or opened with, is one more stop among its field's suggestions,

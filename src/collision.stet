@@ -15,12 +15,20 @@ const min_beat_count = max_height + 2
 const row_titles = ["lands", "throw", " beat"]
 const titles_width = 6
 
+// Whether the words say what does happen, or what would.
+type Mood = does | would
+
 pub fn explain(problem: Problem) -> Text {
   match problem {
     :empty => "Type some digits."
     :not_a_digit(char) => "“{char}” isn't a digit."
-    :collides(throws, collisions) => explain_earliest(throws, collisions)
+    :collides(throws, collisions) => "Collision: {name_earliest(throws, collisions, :does)}."
   }
+}
+
+// The strip doesn't show a run's later rounds, so this only supposes them.
+pub fn explain_run(throws: [Height], collisions: [Collision]) -> Text {
+  "If it started again on beat {throws.size + 1}, {name_earliest(throws, collisions, :would)}."
 }
 
 // Returns the beat of the first throw into the collision that happens soonest.
@@ -31,7 +39,7 @@ fn start_of_earliest(throws: [Height], collisions: [Collision]) -> Int {
 }
 
 // Names every throw that lands in the earliest collision.
-fn explain_earliest(throws: [Height], collisions: [Collision]) -> Text {
+fn name_earliest(throws: [Height], collisions: [Collision], mood: Mood) -> Text {
   first = start_of_earliest(throws, collisions)
   landing = first + height_on(throws, first)
   beats = [first] + collisions.filter(each => each.first == first).map(each => each.second)
@@ -39,14 +47,17 @@ fn explain_earliest(throws: [Height], collisions: [Collision]) -> Text {
     .filter(beat => beat != landing)
     .map(beat => "the {height_on(throws, beat)} on beat {beat + 1}")
 
-  verb = match names.size {
-    1 => "lands"
-    2 => "both land"
-    else => "all land"
-  }
-
   on_a_rest = if beats.has(landing) { ", where the 0 needs an empty hand" } else { "" }
-  "Collision: {join_with_and(names)} {verb} on beat {landing + 1}{on_a_rest}."
+  "{join_with_and(names)} {verb(mood, names.size)} on beat {landing + 1}{on_a_rest}"
+}
+
+table verb(mood: Mood, throw_count: Size) -> Str {
+  :does  | 1 => "lands"
+  :does  | 2 => "both land"
+  :does  | _ => "all land"
+  :would | 1 => "would land"
+  :would | 2 => "would both land"
+  :would | _ => "would all land"
 }
 
 fn join_with_and(items: [Text]) -> Text {

@@ -15,6 +15,13 @@ test "the explanation names each throw that lands on the beat" {
     == "Collision: the 1 on beat 1 lands on beat 2, where the 0 needs an empty hand."
 }
 
+test "a run's collision is supposed, however many throws it has" {
+  :collides(throws, collisions) = problem_in("543") else panic("they aren't digits")
+  expect explain_run(throws, collisions)
+    == "If it started again on beat 4, the 5 on beat 1, "
+      + "the 4 on beat 2 and the 3 on beat 3 would all land on beat 6."
+}
+
 test "a low throw that collides sooner is explained, and not a high one before it" {
   expect explain(problem_in("921"))
     == "Collision: the 2 on beat 2 and the 1 on beat 3 both land on beat 4."

@@ -121,7 +121,9 @@ fn explain_refusal(height: Height, refusal: Refusal) -> Text {
 fn explain_run_problem(problem: RunProblem) -> Text {
   match problem {
     :no_throws => "Make a throw first."
-    :not_a_pattern(reason) => "This run can't repeat. {collision.explain(reason)}"
+    :not_a_pattern(:collides(throws, collisions)) =>
+      "This run can't repeat. {collision.explain_run(throws, collisions)}"
+    :not_a_pattern(:empty | :not_a_digit(_)) => panic("a run is one or more throws")
     :other_balls(needed, held) =>
       "This run can't repeat: it needs {needed.with_noun("ball", "balls")}, and you have {held}."
     :other_beats => "This run can't repeat: the beats ahead aren't booked as they were on beat 1."

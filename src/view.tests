@@ -426,12 +426,9 @@ test "an entry's collision is named before a space in its count" {
 test "a collision in a routine is explained and drawn" {
   var toy = juggling("3")
   screen = toy.press("r4, 3, 543x0")
-  expect screen.words()
-    .list()
-    .join(" ")
-    .contains(
-      "Pattern 3: Collision: the 5 on beat 1, the 4 on beat 2 and the 3 on beat 3 all land on beat 6."
-    )
+  expect prose(screen).contains(
+    "Pattern 3: Collision: the 5 on beat 1, the 4 on beat 2 and the 3 on beat 3 all land on beat 6."
+  )
   expect screen.contains("╳") and toy.press("\r") == screen
 }
 
@@ -454,14 +451,10 @@ test "at any width, the form has all of a routine, with long patterns cut short"
   var toy = juggling("3")
   toy.session.resize((each(24..=100), 24))
   toy.app.open(:routine("3, {"441".repeat(5)}, 51, 531, 50505, 801"))
-  expect toy.screen()
-    .words()
-    .list()
-    .join(" ")
-    .contains(
-      "3 ×8 → 4414414414414… ×2 → bridge 4 → 51 ×4 → bridge 2 → 531 ×3 → bridge 4 → 55050 ×2 → "
-        + "bridge 6 → 801 ×3 → bridge 302"
-    )
+  expect prose(toy.screen()).contains(
+    "3 ×8 → 4414414414414… ×2 → bridge 4 → 51 ×4 → bridge 2 → 531 ×3 → bridge 4 → 55050 ×2 → "
+      + "bridge 6 → 801 ×3 → bridge 302"
+  )
 }
 
 test "a routine with too many lines leaves room for the strip and the message" {
@@ -573,11 +566,12 @@ test "when k can't keep a run, it says why in red, and the picture stays as it w
     (
       "3",
       "34",
-      "This run can't repeat. Collision: the 4 on beat 2 and the 3 on beat 3 both land on beat 6.",
+      "This run can't repeat. If it started again on beat 3, "
+        + "the 4 on beat 2 and the 3 on beat 3 would both land on beat 6.",
     ),
   )
   var toy = juggling(pattern)
-  toy.session.resize((100, 24))
+  toy.session.resize((120, 24))
   before = toy.press(throws).lines().map(line => copy line)
   after = toy.press("k").lines().map(line => copy line)
   at = after.find_where(line => line.trim() == message) else panic("it doesn't say {message}")

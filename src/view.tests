@@ -281,6 +281,17 @@ test "the heading follows a pattern that's too long for it" {
   expect toy.press(right.repeat(100)).starts_with(" …531 ") and toy.marked() == "5"
 }
 
+test "on a narrow terminal, the heading of a long kept run marks each beat's throw" {
+  var toy = juggling("531")
+  toy.session.resize((each(40, 60), 24))
+  toy.session.send_keys("{right.repeat(120)}k")
+  for beat in reverse 0..120 {
+    toy.session.send_keys(left)
+    expect toy.marked() == "531"[beat % 3..beat % 3 + 1]
+    expect toy.screen().lines()[0].ends_with("  3 balls")
+  }
+}
+
 test "a bridge is shown as she types, and Enter performs the whole routine" {
   var toy = juggling("3")
   preview = toy.press("b51")

@@ -1,9 +1,10 @@
 import extra/tui { Frame }
+import ./helpers { performing }
 import ./notation { read_routine }
 
 const six_patterns = "3, 441, 51, 531, 50505, 801"
 
-fn drawn(performance: Performance, routine: Routine, columns: Size) -> Frame {
+fn drawn(performance: Performance, routine: Routine?, columns: Size) -> Frame {
   // The screen has a margin on each side.
   var session = ui.Session.new((columns - 2, 1))
   session.render((edit provider) => with ui.View = edit provider { show(performance, routine) })
@@ -62,4 +63,53 @@ test "from 40 columns up, parts are whole, and an ellipsis stands just where som
 
     for _ in 0..section.beats() { performance.step() }
   }
+}
+
+// Three balls in this many digits, which don't repeat every few beats.
+fn long_pattern(size: Size) -> Text {
+  var text = ""
+  for trick in ["531", "42", "4440", "3", "55500", "441"].repeat(10) {
+    if text.size + trick.size <= size { text.add(trick) }
+  }
+
+  text.pad_end(size, '3')
+}
+
+// Long enough to have no name, and to fill the widest heading three times.
+type Length = Int where 6 <= it <= 160
+type Columns = Int where 40 <= it <= 100
+
+fn check_place_is_in_sight(length: Size, columns: Size) {
+  text = long_pattern(length)
+  var performance = performing(text)
+  for at in 0..length {
+    title = title_of(drawn(performance, none, columns))
+    (before, some(after)) = title.cut_text("[{text[at..at + 1]}]") else panic("{title} has no mark")
+    start = at - before.trim_prefix("…").size
+    end = at + 1 + after.trim_suffix("…").size
+    expect before == if start > 0 { "…{text[start..at]}" } else { text[..at] }
+    expect after == if end < length { "{text[at + 1..end]}…" } else { text[at + 1..] }
+
+    // A pattern that fits is whole, and at 80 columns it's shown 50 digits at a time.
+    if length <= min(columns - "   3 balls ".size, 50) { expect end - start == length }
+    if columns == 80 {
+      expect start == at / 50 * 50 and end == min(start + 50, length)
+    }
+
+    performance.step()
+  }
+}
+
+test "from 40 columns up, her place in a pattern is marked among the digits around it" (
+  length: Length,
+  columns: Columns,
+) {
+  check_place_is_in_sight(length, columns)
+}
+
+test "her place is in sight when a pattern only just fits, or only just doesn't" {
+  columns = each(40, 60, 61, 62, 63, 80)
+  for length in columns - 13..=columns - 9 { check_place_is_in_sight(length, columns) }
+
+  check_place_is_in_sight(151, columns)
 }

@@ -21,6 +21,7 @@ None.
 10. In a routine from `r`, no other choice of starts and bridges has fewer bridge throws.
 11. A kept pattern has the throws that I made, on the beats where I made them.
 12. Looking through suggestions never loses what I typed.
+13. From 40 columns up, whenever the heading marks my place, I can see the mark.
 
 ## Other rules that a player would notice
 - A pattern starts already in the air, as if it had always been going. Beat 1 is as far as she can
@@ -80,7 +81,9 @@ None.
 - Esc on the first screen leads to the three-ball cascade.
 - The juggler is left out on a terminal that's narrower than 68 columns. On a narrow one the beats
   move closer together, so that the highest throw and its landing stay in sight down to 19 columns.
-  A single pattern's heading doesn't shrink, so its end may be cut off, even if the mark is there.
+- A single pattern's heading shows the page of digits that has her place, with `…` on each side where
+  digits are left out. A page is 50 digits, or as many as fit between two `…`. A pattern of up to 50
+  that fits is shown whole.
 - From 40 columns up, a routine's heading keeps the current part in sight, then as many later parts as
   fit, and then earlier ones, with `…` on each side where parts are left out. While she's off the
   pattern, that's the part where she would have been.

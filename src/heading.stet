@@ -11,8 +11,8 @@ import ./wrapping
 // In a routine, a longer pattern is cut short, to keep the bridges in sight.
 const max_section_width = 14
 
-// A pattern by itself is shown this many digits at a time.
-const page_size = 50
+// A pattern by itself is shown up to this many digits at a time.
+const max_page_size = 50
 
 const arrow = Run { text: " → ", style: muted }
 const ellipsis = Run { text: "…", style: muted }
@@ -27,7 +27,7 @@ pub fn show(performance: Performance, routine: Routine?) {
       title = if routine is some(current) {
         routine_title(current, position, is_marked, columns)
       } else {
-        pattern_title(performance, is_marked)
+        pattern_title(performance, is_marked, columns)
       }
 
       ui.styled_text(title, wraps: false)
@@ -37,11 +37,10 @@ pub fn show(performance: Performance, routine: Routine?) {
   })
 }
 
-fn pattern_title(performance: Performance, is_marked: Bool) -> List<Run> {
+fn pattern_title(performance: Performance, is_marked: Bool, columns: Size) -> List<Run> {
   text = digits(performance.pattern.throws)
   at = performance.beat % text.size
-  start = at - at % page_size
-  end = min(start + page_size, text.size)
+  (start, end) = page_around(at, text.size, columns)
   [
     Run { text: if start > 0 { "…" } else { "" }, style: muted },
     Run { text: text[start..at], style: strong },
@@ -49,6 +48,23 @@ fn pattern_title(performance: Performance, is_marked: Bool) -> List<Run> {
     Run { text: text[at + 1..end], style: strong },
     Run { text: if end < text.size { "…" } else { " {repertoire.name_of(text)}" }, style: muted },
   ]
+}
+
+// Returns the start and the end of the digits to show, out of `size`, when she's on digit `at`.
+fn page_around(at: Size, size: Size, columns: Size) -> (Int, Int) {
+  require at < size
+  claim 0 <= result.0 <= at < result.1 <= size
+
+  // They fit, with an ellipsis on each side where digits are left out.
+  claim if columns >= 3 {
+    result.1 - result.0 + (if result.0 > 0 { 1 } else { 0 }) + (if result.1 < size { 1 } else { 0 })
+      <= columns
+  }
+
+  room = if size <= min(columns, max_page_size) { size } else { columns - 2 }
+  page_size = room.clamp(1, max_page_size)
+  start = at - at % page_size
+  (start, min(start + page_size, size))
 }
 
 // Shows the current part, then as many later parts as fit, and then earlier ones.

@@ -7,7 +7,7 @@ import ./footer
 import ./heading
 import ./notation { Mistake, read_routine }
 import ./palette { muted, strong }
-import ./pattern { Pattern, Problem, digits }
+import ./pattern { Collision, Pattern, Problem, digits }
 import ./performance { Performance }
 import ./repertoire { Trick, tricks }
 import ./routine { Routine }
@@ -15,28 +15,36 @@ import ./schedule { Height }
 import ./stage
 import ./strip
 
+// What a form shows between its fields and its message. `b` has a bridge, and `r` a routine.
+type Picture =
+  | suggestions(List<Trick>)
+  | collision(throws: List<Height>, collisions: List<Collision>)
+  | pattern(Pattern)
+  | bridge(Routine)
+  | routine(Routine)
+
+// What a form makes of the text in its fields.
+data Answer { picture: Picture, message: Text, style: Style }
+
 // Returns the pattern once she has entered one.
 pub fn ask_for_pattern(edit typed: Field) -> Pattern? {
+  answer = answer_pattern(typed.text)
   ui.label("Juggling Beat by Beat", style: strong)
   ui.text("Each digit says how many beats pass before that ball is thrown again.", style: muted)
   is_entered = suggesting_input("Pattern", edit typed, tricks)
 
   keys = [("enter", "juggle"), ("↑↓", "suggestions"), ("esc", "back"), ("q", "quit")]
-  pattern = Pattern.parse(typed.text) catch problem {
-    show_problem("", problem, tricks, keys)
-    return none
-  }
-
-  preview(Performance.new(pattern))
-  footer.show("That works, with {balls(pattern.ball_count())}.", palette.good, keys)
-  if is_entered { pattern } else { none }
+  show_picture(answer.picture)
+  footer.show(answer.message, answer.style, keys)
+  if is_entered and answer.picture is :pattern(pattern) { pattern } else { none }
 }
 
 // Returns the routine once she has entered two patterns that can be bridged.
 pub fn ask_for_bridge(edit from: Field, edit to: Field) -> Routine? {
+  partners = partners_of(from.text)
+  answer = answer_bridge(from.text, to.text, partners)
   ui.label("Find a bridge between two patterns", style: strong)
   if suggesting_input("From", edit from, tricks) { ui.focus("To") }
-  partners = partners_of(from.text)
   is_entered = suggesting_input("To", edit to, partners)
   ui.autofocus("To")
 
@@ -47,32 +55,14 @@ pub fn ask_for_bridge(edit from: Field, edit to: Field) -> Routine? {
     ("esc", "back"),
     ("q", "quit"),
   ]
-  first = Pattern.parse(from.text) catch problem {
-    show_problem("From: ", problem, tricks, keys)
-    return none
-  }
-
-  second = Pattern.parse(to.text) catch problem {
-    show_problem("To: ", problem, partners, keys)
-    return none
-  }
-
-  routine = Routine.between(first, second) else {
-    list_suggestions(partners)
-    message = "No bridge: the first has {balls(first.ball_count())}, "
-      + "and the second has {balls(second.ball_count())}."
-    footer.show(message, palette.alarm, keys)
-    return none
-  }
-
-  preview_routine(routine)
-  (there, back) = (bridge_text(routine.bridges[0]), bridge_text(routine.bridges[1]))
-  footer.show("Bridge there: {there}. Bridge back: {back}.", palette.good, keys)
-  if is_entered { routine } else { none }
+  show_picture(answer.picture)
+  footer.show(answer.message, answer.style, keys)
+  if is_entered and answer.picture is :bridge(routine) { routine } else { none }
 }
 
 // Returns the routine once she has entered one that has no mistake.
 pub fn ask_for_routine(edit typed: Text) -> Routine? {
+  answer = answer_routine(typed)
   ui.label("Join patterns into a routine", style: strong)
   ui.text(
     "Put commas between them, as in 3, 51x6, 531. An x gives a count of rounds.",
@@ -83,18 +73,34 @@ pub fn ask_for_routine(edit typed: Text) -> Routine? {
   is_entered = input("Routine", edit typed)
 
   keys = [("enter", "perform"), ("esc", "back"), ("q", "quit")]
-  routine = read_routine(typed) catch mistake {
-    show_mistake(mistake, keys)
-    return none
+  show_picture(answer.picture)
+  footer.show(answer.message, answer.style, keys)
+  if is_entered and answer.picture is :routine(routine) { routine } else { none }
+}
+
+fn answer_pattern(typed: Str) -> Answer {
+  pattern = Pattern.parse(typed) catch problem { return answer_problem("", problem, tricks) }
+  message = "That works, with {balls(pattern.ball_count())}."
+  Answer { picture: :pattern(pattern), message, style: palette.good }
+}
+
+fn answer_bridge(from: Str, to: Str, partners: [Trick]) -> Answer {
+  first = Pattern.parse(from) catch problem { return answer_problem("From: ", problem, tricks) }
+  second = Pattern.parse(to) catch problem { return answer_problem("To: ", problem, partners) }
+  routine = Routine.between(first, second) else {
+    message = "No bridge: the first has {balls(first.ball_count())}, "
+      + "and the second has {balls(second.ball_count())}."
+    return Answer { picture: :suggestions(partners), message, style: palette.alarm }
   }
 
-  ui.with_size((columns, rows) => {
-    heading.write_out(routine, columns, max_lines: max(rows - strip.Row.all.size, 1))
-    preview_routine(routine)
-  })
+  (there, back) = (bridge_text(routine.bridges[0]), bridge_text(routine.bridges[1]))
+  message = "Bridge there: {there}. Bridge back: {back}."
+  Answer { picture: :bridge(routine), message, style: palette.good }
+}
 
-  footer.show(summary(routine), palette.good, keys)
-  if is_entered { routine } else { none }
+fn answer_routine(typed: Str) -> Answer {
+  routine = read_routine(typed) catch mistake { return answer_mistake(mistake) }
+  Answer { message: summary(routine), picture: :routine(routine), style: palette.good }
 }
 
 fn summary(routine: Routine) -> Text {
@@ -109,9 +115,9 @@ fn bridge_throws(count: Int) -> Text {
 
 expect bridge_throws(1) == "1 bridge throw"
 
-fn show_mistake(mistake: Mistake, keys: [(Str, Str)]) {
+fn answer_mistake(mistake: Mistake) -> Answer {
   (message, style): (Text, Style) = match mistake {
-    :bad_pattern(at, problem) => return show_problem("Pattern {at + 1}: ", problem, tricks, keys)
+    :bad_pattern(at, problem) => return answer_problem("Pattern {at + 1}: ", problem, tricks)
     :space_in_count(at) =>
       ("Pattern {at + 1}: A count can't have a space in it. Is a comma missing?", palette.alarm)
     :bad_count(at) => ("Pattern {at + 1}: The count must be from 1 to 99.", palette.alarm)
@@ -122,8 +128,17 @@ fn show_mistake(mistake: Mistake, keys: [(Str, Str)]) {
     )
   }
 
-  list_suggestions(tricks)
-  footer.show(message, style, keys)
+  Answer { picture: :suggestions(tricks), message, style }
+}
+
+fn answer_problem(prefix: Str, problem: Problem, suggestions: [Trick]) -> Answer {
+  picture: Picture = match problem {
+    :collides(throws, collisions) => :collision(throws, collisions)
+    :empty | :not_a_digit(_) => :suggestions(suggestions)
+  }
+
+  style = if problem is :empty { palette.plain } else { palette.alarm }
+  Answer { picture, message: prefix + collision.explain(problem), style }
 }
 
 // Returns the other well-known patterns with as many balls as this one.
@@ -164,6 +179,20 @@ fn suggesting_input(title: Str, edit field: Field, suggestions: [Trick]) -> Bool
   is_entered
 }
 
+fn show_picture(picture: Picture) {
+  match picture {
+    :suggestions(suggestions) => list_suggestions(suggestions)
+    :collision(throws, collisions) =>
+      ui.canvas((edit frame) => collision.draw(edit frame, throws, collisions))
+    :pattern(pattern) => preview(Performance.new(pattern))
+    :bridge(routine) => preview_routine(routine)
+    :routine(routine) => ui.with_size((columns, rows) => {
+      heading.write_out(routine, columns, max_lines: max(rows - strip.Row.all.size, 1))
+      preview_routine(routine)
+    })
+  }
+}
+
 fn preview(performance: Performance) {
   ui.canvas((edit frame) => stage.draw(edit frame, performance))
 }
@@ -174,17 +203,6 @@ fn preview_routine(routine: Routine) {
   for _ in 0..routine.sections()[0].beats() { performance.step() }
 
   preview(performance)
-}
-
-fn show_problem(prefix: Str, problem: Problem, suggestions: [Trick], keys: [(Str, Str)]) {
-  match problem {
-    :collides(throws, collisions) =>
-      ui.canvas((edit frame) => collision.draw(edit frame, throws, collisions))
-    :empty | :not_a_digit(_) => list_suggestions(suggestions)
-  }
-
-  style = if problem is :empty { palette.plain } else { palette.alarm }
-  footer.show(prefix + collision.explain(problem), style, keys)
 }
 
 fn list_suggestions(suggestions: [Trick]) {

@@ -702,6 +702,47 @@ test "a key stays beside its action when the key help wraps" {
   for (key, action) in key_help { expect screen.contains("{key} {action}") }
 }
 
+fn has_rows(screen: Str, titles: [Str]) -> Bool {
+  titles.all(title => screen.lines().any(line => line.contains(" {title} ")))
+}
+
+test "a short terminal shows a collision and its whole message" {
+  var toy = Toy.new()
+  toy.session.resize(each((80, 8), (19, 12)))
+  screen = toy.press("543")
+  expect has_line(screen, "Pattern  543") and has_rows(screen, ["lands", "throw", "beat"])
+  expect row(screen, "throw").replace(" ", "").starts_with("543543")
+  expect prose(screen)
+    .contains("Collision: the 5 on beat 1, the 4 on beat 2 and the 3 on beat 3 all land on beat 6.")
+}
+
+test "a short terminal shows a routine written out, with its whole strip" {
+  var toy = juggling("3")
+  toy.session.resize((80, 10))
+  screen = toy.press("r3,51")
+  expect has_line(screen, "Routine  3,51")
+    and has_line(screen, "3 ×8 → bridge 4 → 51 ×4 → bridge 2")
+  expect has_rows(screen, ["lands", "free", "throw", "beat"])
+  expect has_line(screen, "2 patterns, 2 bridge throws, 18 beats.")
+}
+
+test "a short terminal shows the juggling, and keys work without their help" {
+  var toy = juggling("3")
+  toy.session.resize((19, 12))
+  screen = toy.screen()
+  expect screen.starts_with(" 3 casca…  3 balls")
+  expect has_rows(screen, ["lands", "free", "throw"]) and screen.contains("  beat    3  6  9")
+  expect prose(screen).contains("Beat 1: A goes to beat 4 with a 3.")
+
+  expect not screen.contains("r routine") and toy.press("r").contains("Routine")
+}
+
+test "a short terminal shows the message below the suggestions" {
+  var toy = Toy.new()
+  toy.session.resize((80, 6))
+  expect has_line(toy.press("x"), "“x” isn't a digit.")
+}
+
 test "beat 999 doesn't run into beat 1000" {
   var toy = juggling("3")
   for _ in 0..995 { toy.app.step() }

@@ -811,3 +811,96 @@ test "no keys break the screen at any size" (columns: Extent, rows: Extent, choi
     expect toy.app.performance.schedule.ball_count() == toy.app.latest_pattern().ball_count()
   }
 }
+
+// The lines of the screen, without the juggler, the arcs and the balls.
+fn Toy.lines_at(edit self, columns: Size, rows: Size) -> List<Text> {
+  @session.resize((columns, rows))
+  @screen().lines().map(line => {
+    kept = line.char_list().filter(char => char != '●' and not 0x2800 <= Int(char) <= 0x28ff)
+    "{kept.map(char => "{char}").join("").trim()}"
+  })
+}
+
+// Takes a tall screen apart, and checks what each shorter one keeps of it. Returns the fewest rows
+// that have all but the help.
+fn Toy.check_every_height(edit self, columns: Size) -> Size {
+  tall = @lines_at(columns, 60)
+  rule = tall.find_where(line => line.starts_with("──")) else panic("there's no rule")
+  first_key = tall.find_last_where(line => line.starts_with("enter ") or line.starts_with("→ step"))
+    else panic("there's no key help")
+  strip_top = tall[..rule].find_where(line => line.starts_with("lands")) else rule
+  first_field =
+    tall[..rule].find_where(line => ["Pattern", "From", "Routine"].has(line.cut(' ').0)) else 1
+  field_count = match @app.form {
+    none => 0
+    some(:pattern(_) | :routine(_)) => 1
+    some(:bridge(_, _)) => 2
+  }
+
+  (explanation, fields) = (tall[1..first_field], tall[first_field..first_field + field_count])
+  (foot, keys) = (tall[strip_top..first_key], tall[first_key..])
+  is_written_out = @app.form is some(:routine(_)) and rule - strip_top == 4
+  needed = 1 + fields.size + (if is_written_out { 1 } else { 0 }) + foot.size
+
+  for rows in 1..=needed + keys.size + explanation.size + 1 {
+    lines = @lines_at(columns, rows)
+    spare = rows - needed
+
+    // A screen of one row ends in an ellipsis, for the rest.
+    expect lines[0] == tall[0] or rows == 1
+    if spare < 0 {
+      expect (explanation + keys).all(help => not lines.any(line => line.starts_with(help)))
+      continue
+    }
+
+    top = if spare >= keys.size + explanation.size { explanation + fields } else { copy fields }
+    bottom = foot + keys.first_items(spare)
+    expect lines[1..1 + top.size] == top and lines.last_items(bottom.size) == bottom
+    if is_written_out { expect lines[1 + top.size].contains("×") }
+  }
+
+  needed
+}
+
+type Width = Int where 19 <= it <= 100
+
+test "on any screen, help has only the rows that nothing else needs" (
+  columns: Width,
+  choices: [u8; 8],
+) {
+  var toy = juggling("531")
+  toy.session.send_keys(each("", "p", "b", "r"))
+  for choice in choices {
+    toy.session.send_keys(all_keys[choice % all_keys.size])
+    _ = toy.screen()
+  }
+
+  _ = toy.check_every_height(columns)
+}
+
+test "each kind of screen gives up its help first, and needs only 10 rows at 80 columns" {
+  var toy = juggling("3")
+  _ = toy.press(
+    each(
+      "",
+      "5550k",
+      "p",
+      "p531",
+      "p543",
+      "p界",
+      "p\u{200b}",
+      "b",
+      "b51",
+      "b4",
+      "b\t\x159876543210",
+      "r",
+      "r3,51",
+      "r3x2 3",
+      "r3, 543",
+      "r3, 441, 51, 531, 50505, 801",
+      "r3,51\r",
+    )
+  )
+  expect toy.check_every_height(80) <= 10
+  for columns in [19, 20, 40] { _ = toy.check_every_height(columns) }
+}

@@ -22,6 +22,7 @@ None.
 11. A kept pattern has the throws that I made, on the beats where I made them.
 12. Looking through suggestions never loses what I typed.
 13. From 40 columns up, whenever the heading marks my place, I can see the mark.
+14. Help never takes a row that the strip, a collision or the message needs.
 
 ## Other rules that a player would notice
 - A pattern starts already in the air, as if it had always been going. Beat 1 is as far as she can
@@ -87,6 +88,9 @@ None.
 - From 40 columns up, a routine's heading keeps the current part in sight, then as many later parts as
   fit, and then earlier ones, with `…` on each side where parts are left out. While she's off the
   pattern, that's the part where she would have been.
-- The key help wraps between keys. While she juggles, it takes two lines at 80 columns.
+- The key help wraps between keys. While she juggles, it takes two lines at 80 columns, given room.
+- On a short terminal, the arcs, the list of suggestions and a routine's later lines shrink first.
+  Then a form's explanation goes, all at once, and then the key help, from its last line up. The keys
+  still work. Only with no help left does the strip or a collision lose rows, and then the message.
 - Each ball has its own letter and color, and its arc comes down on the beat that it has booked.
 - Nothing is saved between runs.

@@ -7,7 +7,10 @@ landing beats, beside a juggler who throws them.
     stet build
     tmp/main
 
-It looks best at 80 by 24 or larger, in a font that has Braille dots.
+It looks best at 80 by 24 or larger, in a font that has Braille dots. A short terminal gives up a
+form's explanation and then the key help, to keep the juggling in sight. The least height that's
+checked to have all the rest, on each kind of screen, is 10 rows at 80 columns. Narrower ones need
+more as the message wraps: 19 by 12 has room for one of four lines.
 
 ## Things to try
 - **Step through a pattern.** Type `531` and Enter. → makes a throw, ← takes it back, and Space plays.

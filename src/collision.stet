@@ -12,7 +12,7 @@ const max_beat_width = 4
 // Enough for the highest throw, its landing and the beat before it.
 const min_beat_count = max_height + 2
 
-const row_titles = ["lands", "throw", " beat"]
+pub const row_titles = ["lands", "throw", " beat"]
 const titles_width = 6
 
 // Whether the words say what does happen, or what would.

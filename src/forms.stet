@@ -3,8 +3,8 @@ import extra/term_ui as ui
 import extra/tui { Run, Style }
 import ./collision
 import ./field { Field }
-import ./footer
 import ./heading
+import ./layout { Help, Message }
 import ./notation { Mistake, read_routine }
 import ./palette { muted, strong }
 import ./pattern { Collision, Pattern, Problem, digits }
@@ -28,26 +28,22 @@ data Answer { picture: Picture, message: Text, style: Style }
 
 // Returns the pattern once she has entered one.
 pub fn ask_for_pattern(edit typed: Field) -> Pattern? {
-  answer = answer_pattern(typed.text)
-  ui.label("Juggling Beat by Beat", style: strong)
-  ui.text("Each digit says how many beats pass before that ball is thrown again.", style: muted)
-  is_entered = suggesting_input("Pattern", edit typed, tricks)
+  help = Help {
+    explanation: "Each digit says how many beats pass before that ball is thrown again.",
+    keys: [("enter", "juggle"), ("↑↓", "suggestions"), ("esc", "back"), ("q", "quit")],
+  }
 
-  keys = [("enter", "juggle"), ("↑↓", "suggestions"), ("esc", "back"), ("q", "quit")]
-  show_picture(answer.picture)
-  footer.show(answer.message, answer.style, keys)
+  answer = answer_pattern(typed.text)
+  var is_entered = false
+  show_form("Juggling Beat by Beat", help, answer, field_count: 1, () => {
+    is_entered = suggesting_input("Pattern", edit typed, tricks)
+  })
+
   if is_entered and answer.picture is :pattern(pattern) { pattern } else { none }
 }
 
 // Returns the routine once she has entered two patterns that can be bridged.
 pub fn ask_for_bridge(edit from: Field, edit to: Field) -> Routine? {
-  partners = partners_of(from.text)
-  answer = answer_bridge(from.text, to.text, partners)
-  ui.label("Find a bridge between two patterns", style: strong)
-  if suggesting_input("From", edit from, tricks) { ui.focus("To") }
-  is_entered = suggesting_input("To", edit to, partners)
-  ui.autofocus("To")
-
   keys = [
     ("enter", "perform"),
     ("tab", "switch"),
@@ -55,27 +51,48 @@ pub fn ask_for_bridge(edit from: Field, edit to: Field) -> Routine? {
     ("esc", "back"),
     ("q", "quit"),
   ]
-  show_picture(answer.picture)
-  footer.show(answer.message, answer.style, keys)
+
+  partners = partners_of(from.text)
+  answer = answer_bridge(from.text, to.text, partners)
+  var is_entered = false
+  show_form("Find a bridge between two patterns", Help { keys }, answer, field_count: 2, () => {
+    if suggesting_input("From", edit from, tricks) { ui.focus("To") }
+    is_entered = suggesting_input("To", edit to, partners)
+    ui.autofocus("To")
+  })
+
   if is_entered and answer.picture is :bridge(routine) { routine } else { none }
 }
 
 // Returns the routine once she has entered one that has no mistake.
 pub fn ask_for_routine(edit typed: Text) -> Routine? {
+  help = Help {
+    explanation: "Put commas between them, as in 3, 51x6, 531. An x gives a count of rounds.",
+    keys: [("enter", "perform"), ("esc", "back"), ("q", "quit")],
+  }
+
   answer = answer_routine(typed)
-  ui.label("Join patterns into a routine", style: strong)
-  ui.text(
-    "Put commas between them, as in 3, 51x6, 531. An x gives a count of rounds.",
-    style: muted,
-  )
+  var is_entered = false
+  show_form("Join patterns into a routine", help, answer, field_count: 1, () => {
+    // A suggestion would replace all that she has typed, so the arrows have none.
+    is_entered = input("Routine", edit typed)
+  })
 
-  // A suggestion would replace all that she has typed, so the arrows have none.
-  is_entered = input("Routine", edit typed)
-
-  keys = [("enter", "perform"), ("esc", "back"), ("q", "quit")]
-  show_picture(answer.picture)
-  footer.show(answer.message, answer.style, keys)
   if is_entered and answer.picture is :routine(routine) { routine } else { none }
+}
+
+// The answer is from before this pass's key. The view runs again after one, so it catches up.
+fn show_form(title: Str, help: Help, answer: Answer, field_count: Size, fields: fn()) {
+  layout.show(
+    help,
+    Message { text: answer.message, style: answer.style },
+    content_rows: field_count + least_rows(answer.picture),
+    title: () => ui.label(title, style: strong),
+    content: () => {
+      fields()
+      show_picture(answer.picture)
+    },
+  )
 }
 
 fn answer_pattern(typed: Str) -> Answer {
@@ -179,9 +196,20 @@ fn suggesting_input(title: Str, edit field: Field, suggestions: [Trick]) -> Bool
   is_entered
 }
 
+// Arcs, suggestions and all but the first line of a routine make do with the rows that are left.
+fn least_rows(picture: Picture) -> Size {
+  match picture {
+    :suggestions(_) => 0
+    :collision(_, _) => collision.row_titles.size
+    :pattern(_) | :bridge(_) => strip.Row.all.size
+    :routine(_) => 1 + strip.Row.all.size
+  }
+}
+
 fn show_picture(picture: Picture) {
   match picture {
-    :suggestions(suggestions) => list_suggestions(suggestions)
+    // By itself, the list would take the rows that it wants from the message.
+    :suggestions(suggestions) => ui.with_size((_, _) => list_suggestions(suggestions))
     :collision(throws, collisions) =>
       ui.canvas((edit frame) => collision.draw(edit frame, throws, collisions))
     :pattern(pattern) => preview(Performance.new(pattern))

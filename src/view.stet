@@ -3,14 +3,15 @@ import extra/term_ui as ui
 import ./app { App }
 import ./collision
 import ./field { Field }
-import ./footer
 import ./forms
 import ./heading
+import ./layout { Help, Message }
 import ./palette { ball_name }
 import ./pattern { digits }
 import ./performance { RunProblem }
 import ./schedule { Height, Refusal }
 import ./stage
+import ./strip
 
 const key_help = [
   ("→", "step"),
@@ -55,12 +56,13 @@ fn show_form(edit app: App) {
 }
 
 fn show_performance(edit app: App) {
-  heading.show(app.performance, app.routine)
-  ui.canvas((edit frame) => stage.draw(edit frame, app.performance, app.lag))
-  footer.show(
-    status(app),
-    if app.refused is none { palette.plain } else { palette.alarm },
-    key_help,
+  style = if app.refused is none { palette.plain } else { palette.alarm }
+  layout.show(
+    Help { keys: key_help },
+    Message { text: status(app), style },
+    content_rows: strip.Row.all.size,
+    title: () => heading.show(app.performance, app.routine),
+    content: () => ui.canvas((edit frame) => stage.draw(edit frame, app.performance, app.lag)),
   )
 
   handle_keys(edit app)

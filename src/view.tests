@@ -889,6 +889,7 @@ test "each kind of screen gives up its help first, and needs only 10 rows at 80 
       "p543",
       "p界",
       "p\u{200b}",
+      "p\x1b[200~\x01\x1b[201~",
       "b",
       "b51",
       "b4",

@@ -53,7 +53,13 @@ fn main() {
   wait_for(terminal, edit screen, "Type some digits")
   terminal.add("\x1b[200~{"441".repeat(33_000)}\x1b[201~".bytes)
   wait_for(terminal, edit screen, "That works, with 3 balls")
-  terminal.add("\rb51\r".bytes)
+
+  // Looking at a suggestion and coming back loses none of it.
+  terminal.add("\x1b[B".bytes)
+  wait_for(terminal, edit screen, "That works, with 2 balls")
+  terminal.add("\x1b[A\r".bytes)
+  wait_for(terminal, edit screen, "{"441".repeat(16)}44…")
+  terminal.add("b51\r".bytes)
   wait_for(terminal, edit screen, "bridge 4 → 51 ×4 → bridge 2")
 
   // Each of these ten is the same pattern from another digit, so the best starts need no bridge.

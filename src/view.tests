@@ -743,6 +743,16 @@ test "a short terminal shows the message below the suggestions" {
   expect has_line(toy.press("x"), "“x” isn't a digit.")
 }
 
+test "her cursor stays where it is as the explanation goes and comes back" {
+  var toy = Toy.new()
+  toy.session.resize((80, 9))
+  expect toy.press("3x5").contains("Each digit")
+  expect not toy.press("{left}\x7f").contains("Each digit")
+
+  screen = toy.press("x1")
+  expect screen.contains("Each digit") and row(screen, "Pattern") == "3x15"
+}
+
 test "beat 999 doesn't run into beat 1000" {
   var toy = juggling("3")
   for _ in 0..995 { toy.app.step() }

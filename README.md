@@ -9,8 +9,8 @@ landing beats, beside a juggler who throws them.
 
 It looks best at 80 by 24 or larger, in a font that has Braille dots. A short terminal gives up a
 form's explanation and then the key help, to keep the juggling in sight. The least height that's
-checked to have all the rest, on each kind of screen, is 10 rows at 80 columns. Narrower ones need
-more as the message wraps: 19 by 12 has room for one of four lines.
+checked to show the fields, the strip and the whole message on each kind of screen is 10 rows, at 80
+columns. At 19 columns, 12 rows do that for a message of up to four lines. A longer one needs more.
 
 ## Things to try
 - **Step through a pattern.** Type `531` and Enter. → makes a throw, ← takes it back, and Space plays.
@@ -37,7 +37,8 @@ well-known patterns, and back to your own text. Tab moves between fields, and Es
 | throw | The throws made and planned. Yours are yellow, the way back is cyan, and a bridge is magenta |
 
 ## What's proved
-The proofs cover the juggling itself. Reading your keys and drawing the screen are only tested.
+The proofs cover the juggling itself, and the three small choices at the end of this list. Reading your
+keys and drawing the screen are only tested.
 - Two balls never land on the same beat.
 - You always have as many balls as the pattern has, however you step, rewind, throw and keep.
 - A row of digits is accepted exactly when none of its throws collide, and then it can be juggled
@@ -63,6 +64,12 @@ The proofs cover the juggling itself. Reading your keys and drawing the screen a
   the patterns as typed, and `r` changes only the digit that each starts on.
 - In a routine from `r`, no other choice of starts and bridges has fewer bridge throws.
 - `b` gives each pattern the usual number of rounds: two, or as many more as it takes to last 8 beats.
+- Going through suggestions never changes the text that a field holds as yours. If that isn't empty,
+  one step away from it and one step back restores it exactly, so long as no suggestion is there twice.
+- The digits that are chosen for a single pattern's heading include your place. Given three columns or
+  more, they fit with their `…`.
+- Help is given no more rows than are spare, and the explanation has none unless all the help fits.
+  Counting the spare rows is only tested.
 
 ## What's checked as it runs
 No rule above rests on such a check. The toy still checks each throw as it's made and each routine as
@@ -74,11 +81,14 @@ usual checks for overflow and for an index that's out of range.
   stopping a rewind at beat 1. That includes a routine's commas and counts, giving the usual rounds
   to a pattern with no count, which mistake is named, and what its form opens with. It also includes
   that `k` ends a routine, and what `b` and `r` offer after it.
+- The order of a field's stops, that going round them always passes your own text, and that no
+  suggestion is there twice.
 - Everything on the screen. The strip and the arcs are read cell by cell after generated moves, to
   check that each height, letter and arc is at its beat. The strip and a collision are checked to be
   in sight from 19 columns up. There are also tests of the colors, of each ball's path in the
-  juggler's hands, of the heading's mark and of the messages. A routine's current part is checked to be
-  in sight from 40 columns up.
+  juggler's hands, of the heading's mark and of the messages. Your place in a pattern, and a
+  routine's current part, are checked to be in sight from 40 columns up. What gives way on a short
+  terminal is checked at each height, from 19 columns up.
 - Which collision you're told of, and the reason that's given for a refused throw or run.
 - That the runs which are kept are just those that you could go on repeating, and that they end with
   the beats booked as on beat 1.
@@ -96,3 +106,4 @@ The rules are in src/schedule.stet, pattern.stet, bridge.stet, routine.stet and 
 which know nothing of the screen. notation.stet reads a typed routine, and joining.stet chooses its
 starts, by the search in tour.stet. Their longer proofs are in the files that end in _lemmas.stet.
 src/app.stet has the toy's state, and src/view.stet its keys and the way into the modules that draw.
+field.stet holds your text among the suggestions, and layout.stet shares out a screen's rows.

@@ -46,7 +46,7 @@ fn Field.stops(self, suggestions: [Text]) -> List<Text> {
   stops
 }
 
-// From her own text, the opposite arrow always brings it back exactly.
+// From her own text, the opposite arrow always brings it back exactly. Only the prover reads this.
 pub fn opposite_arrow_brings_it_back(text: Str, suggestions: [Text], first: Direction) -> Bool {
   require not text.is_empty()
   require every a in 0..suggestions.size, b in 0..a { suggestions[a] != suggestions[b] }

@@ -1,59 +1,12 @@
-// A Session runs the view with no terminal.
-import extra/tui
 import ./helpers { Cell, Choice, Move, cells_of, first_mishap, performing, samples }
 import ./pattern { Pattern }
 import ./repertoire { tricks }
-
-const right = "\x1b[C"
-const left = "\x1b[D"
-const up = "\x1b[A"
-const down = "\x1b[B"
-const escape = "\x1b"
-
-type Toy { app: App, session: ui.Session }
-
-fn Toy.new() -> Toy { Toy { app: App.new(), session: ui.Session.new((80, 24)) } }
-
-fn juggling(text: Str) -> Toy {
-  var toy = Toy.new()
-  _ = toy.press("{text}\r")
-  toy
-}
-
-fn Toy.frame(edit self) -> tui.Frame {
-  @session.render((edit provider) => with ui.View = edit provider { show(edit @app) })
-}
-
-fn Toy.screen(edit self) -> Text { @frame().text() }
-
-// The part of the heading that's marked as current.
-fn Toy.marked(edit self) -> Text {
-  @frame().runs()[0].filter(run => run.style.reverse).map(run => run.text).join("")
-}
-
-fn Toy.wait(edit self, ticks: Int) {
-  for _ in 0..ticks {
-    @session.advance(@app.tick_length())
-    _ = @screen()
-  }
-}
-
-// Types the keys, and returns the screen once the picture has caught up.
-fn Toy.press(edit self, keys: Str) -> Text {
-  @session.send_keys(keys)
-  _ = @screen()
-  @wait(12)
-  @screen()
-}
-
-// Returns a row of the strip, with single spaces.
-fn row(screen: Str, title: Str) -> Text {
-  line = screen.lines().first_where(line => line.contains("{title} ")) else panic("no {title}")
-  (line.cut_text(title).1 else "").words().list().join(" ")
+import ./toy {
+  Moves, Toy, all_keys, down, escape, has_line, has_rows, left, prose, right, row, title, up,
 }
 
 test "the strip shows the booked beats, the free heights and the throws to come" {
-  var toy = juggling("51")
+  var toy = Toy.juggling("51")
   screen = toy.screen()
   expect row(screen, "lands") == "A B · C · · · · · ·"
   expect row(screen, "free") == "× 2 × 4 5 6 7 8 9"
@@ -62,7 +15,7 @@ test "the strip shows the booked beats, the free heights and the throws to come"
 }
 
 test "a step books a beat, and a rewind brings back the same screen" {
-  var toy = juggling("51")
+  var toy = Toy.juggling("51")
   start = toy.screen()
   expect row(toy.press(right), "lands") == "A B · C · A · · · · ·"
   expect toy.press(left) == start
@@ -70,14 +23,14 @@ test "a step books a beat, and a rewind brings back the same screen" {
 }
 
 test "a changed throw is followed by a way back into the pattern" {
-  var toy = juggling("3")
+  var toy = Toy.juggling("3")
   screen = toy.press("{right}{right}{left}5")
   expect row(screen, "throw").starts_with("3 5 2 2 3 3")
   expect screen.contains("Beat 3: C goes to beat 5 with a 2, to rejoin the pattern.")
 }
 
 test "a throw that isn't free is refused with the reason" {
-  var toy = juggling("3")
+  var toy = Toy.juggling("3")
   before = toy.press("5")
   after = toy.press("4")
   expect after.contains("That 4 would land on the same beat as ball A.")
@@ -88,7 +41,7 @@ test "a throw that isn't free is refused with the reason" {
 }
 
 test "Space plays until it's pressed again, at a speed that she can change" {
-  var toy = juggling("3")
+  var toy = Toy.juggling("3")
   expect toy.press(" +").contains("Playing at 160 beats a minute.")
   toy.wait(36)
   expect toy.press(" ").contains("Beat 5:")
@@ -98,7 +51,7 @@ test "Space plays until it's pressed again, at a speed that she can change" {
 
 test "every ball can be seen in both pictures at every tick, forward and back" {
   (text, balls) = each(("0", 0), ("3", 3), ("504", 3), ("97531", 5), ("900", 3), ("9", 9))
-  var toy = juggling(text)
+  var toy = Toy.juggling(text)
   for keys in [right, right, "9", right, left, left, " ", "", ""] {
     toy.session.send_keys(keys)
     for _ in 0..12 {
@@ -142,7 +95,7 @@ test "her own text is one more stop among the suggestions, and an empty field is
 }
 
 test "each end of a bridge holds its own text, even one that the form opened with" {
-  var toy = juggling("3")
+  var toy = Toy.juggling("3")
   expect row(toy.press("531441kb7131{down}"), "To") == "3"
   expect row(toy.press("\t{down}"), "From") == "31"
   expect row(toy.press(up), "From") == "531441"
@@ -156,12 +109,6 @@ type Draft = Int where 0 <= it < drafts.size
 type Typing = retype(Draft) | backspace | home | next | previous | switch
 type Typings = List<Typing> where it.size <= 12
 
-fn Toy.text_in(edit self, title: Str) -> Text {
-  screen = @screen()
-  typed = screen.lines().filter_map(line => line.strip_prefix(" {title}"))[0]
-  "{typed.trim()}"
-}
-
 fn suggestions_for(title: Str, from: Str) -> List<Text> {
   if title != "To" { return tricks.map(trick => trick.digits) }
 
@@ -174,7 +121,7 @@ fn suggestions_for(title: Str, from: Str) -> List<Text> {
 test "whatever she did before, the arrows go round the suggestions and what she last typed" (
   typings: Typings,
 ) {
-  var toy = juggling("531441")
+  var toy = Toy.juggling("531441")
   (key, titles): (Str, List<Str>) = each(("p", ["Pattern"]), ("b", ["To", "From"]))
   toy.session.send_keys(key)
   var own = titles.map(title => toy.text_in(title)), focus = 0
@@ -216,7 +163,7 @@ test "whatever she did before, the arrows go round the suggestions and what she 
 }
 
 test "leaving the form goes back to the performance as it was" {
-  var toy = juggling("441")
+  var toy = Toy.juggling("441")
   before = toy.press("{right}5")
   _ = toy.press("p53")
   expect toy.press(escape) == before
@@ -229,7 +176,7 @@ test "q quits from any screen" {
 }
 
 test "the heading marks the next throw, unless she has left the pattern" {
-  var toy = juggling("531")
+  var toy = Toy.juggling("531")
   _ = toy.press(right)
   expect toy.marked() == "3"
   _ = toy.press("9")
@@ -237,7 +184,7 @@ test "the heading marks the next throw, unless she has left the pattern" {
 }
 
 test "typing the pattern's own throw isn't leaving the pattern" {
-  var toy = juggling("531")
+  var toy = Toy.juggling("531")
   _ = toy.press("5{left}")
   expect toy.marked() == "5"
 
@@ -246,21 +193,11 @@ test "typing the pattern's own throw isn't leaving the pattern" {
   expect toy.marked() == "bridge 4"
 }
 
-type Moves = List<Move> where it.size <= 20
-
-fn Toy.make(edit self, move: Move) {
-  match move {
-    :step => @app.step()
-    :rewind => @app.rewind()
-    :throw(height) => @app.throw(height)
-  }
-}
-
 test "the heading has a mark just when she's juggling as if she had changed nothing" (
   choice: Choice,
   moves: Moves,
 ) {
-  var toy = juggling(samples[choice])
+  var toy = Toy.juggling(samples[choice])
 
   // Rewinding to the start at the end passes each throw again.
   for move in moves + List.filled(moves.size, Move.rewind) {
@@ -277,12 +214,12 @@ test "the heading has a mark just when she's juggling as if she had changed noth
 }
 
 test "the heading follows a pattern that's too long for it" {
-  var toy = juggling("{"3".repeat(100)}531")
+  var toy = Toy.juggling("{"3".repeat(100)}531")
   expect toy.press(right.repeat(100)).starts_with(" …531 ") and toy.marked() == "5"
 }
 
 test "on a narrow terminal, the heading of a long kept run marks each beat's throw" {
-  var toy = juggling("531")
+  var toy = Toy.juggling("531")
   toy.session.resize((each(40, 60), 24))
   toy.session.send_keys("{right.repeat(120)}k")
   for beat in reverse 0..120 {
@@ -293,7 +230,7 @@ test "on a narrow terminal, the heading of a long kept run marks each beat's thr
 }
 
 test "a bridge is shown as she types, and Enter performs the whole routine" {
-  var toy = juggling("3")
+  var toy = Toy.juggling("3")
   preview = toy.press("b51")
   expect preview.contains("Bridge there: 4. Bridge back: 2.")
   expect row(preview, "throw") == "3 3 3 4 5 1 5 1 5 1 5 1 2"
@@ -310,7 +247,7 @@ test "a bridge is shown as she types, and Enter performs the whole routine" {
 }
 
 test "no bridge is offered between different numbers of balls" {
-  var toy = juggling("3")
+  var toy = Toy.juggling("3")
   screen = toy.press("b4\r")
   expect screen.contains("No bridge: the first has 3 balls, and the second has 4 balls.")
   expect screen.contains("51 shower") and not screen.contains("71 shower")
@@ -318,17 +255,12 @@ test "no bridge is offered between different numbers of balls" {
 }
 
 test "both ends of a bridge can be typed, and a collision says which it's in" {
-  var toy = juggling("3")
+  var toy = Toy.juggling("3")
   expect toy.press("b43").contains("To: Collision")
   expect toy.press("\x7f\t4").contains("From: Collision")
   expect toy.press("\x7f\x7f71\r").contains("Bridge there: 23. Bridge back: 56.")
   expect toy.press("\r").starts_with(" 71 ×4 → bridge 23 → 4 ×8 → bridge 56")
 }
-
-// The screen's words, wherever its lines were broken.
-fn prose(screen: Str) -> Text { screen.words().list().join(" ") }
-
-fn has_line(screen: Str, text: Str) -> Bool { screen.lines().any(line => line.trim() == text) }
 
 test "a routine is written out and counted as she types it" {
   (typed, written, message) = each(
@@ -351,18 +283,18 @@ test "a routine is written out and counted as she types it" {
     ),
     ("3x1, 3x1", "3 ×1 → 3 ×1", "2 patterns, 0 bridge throws, 2 beats."),
   )
-  var toy = juggling("3")
+  var toy = Toy.juggling("3")
   screen = toy.press("r{typed}")
   expect has_line(screen, written) and has_line(screen, message)
 }
 
 test "b still joins two patterns exactly as typed" {
-  var toy = juggling("3")
+  var toy = Toy.juggling("3")
   expect toy.press("b15").contains("Bridge there: 45. Bridge back: 30.")
 }
 
 test "a routine is previewed, and Enter plays it from beat 1" {
-  var toy = juggling("3")
+  var toy = Toy.juggling("3")
   expect toy.screen().contains("r routine")
   expect row(toy.press("r3x4, 15x3, 441x2"), "throw").starts_with("3 3 3 4 5 1 5 1 5 1 2 4")
 
@@ -376,7 +308,7 @@ test "a routine is previewed, and Enter plays it from beat 1" {
 }
 
 test "she can change a routine's throw, reopen its form, and bridge from its last pattern" {
-  var toy = juggling("3")
+  var toy = Toy.juggling("3")
   _ = toy.press("r3x4, 15x3, 441x2\r")
   before = toy.press("{left}5")
   way_back = toy.app.performance.flights(0, 18).filter(flight => flight.source is :way_back)
@@ -388,12 +320,12 @@ test "she can change a routine's throw, reopen its form, and bridge from its las
 }
 
 test "b offers a routine's last pattern as it's shown" {
-  var toy = juggling("3")
+  var toy = Toy.juggling("3")
   expect row(toy.press("r531, 50505\rb"), "From") == "50550"
 }
 
 test "the form keeps only a routine that she performed from it, whatever she juggles next" {
-  var toy = juggling("3")
+  var toy = Toy.juggling("3")
   _ = toy.press("r3, 441")
   _ = toy.press(escape)
   expect has_line(toy.press("r"), "Routine")
@@ -416,26 +348,26 @@ test "a routine's first mistake is named, and Enter does nothing" {
     ("3, 51, 4", "No bridge: pattern 1 has 3 balls, and pattern 3 has 4 balls."),
     ("1, 0", "No bridge: pattern 1 has 1 ball, and pattern 2 has 0 balls."),
   )
-  var toy = juggling("3")
+  var toy = Toy.juggling("3")
   screen = toy.press("r{typed}")
   expect has_line(screen, message) and toy.press("\r") == screen
 }
 
 test "a missing comma after a count is refused, and Enter does nothing" {
   (typed, number) = each(("3x2 3, 51", 1), ("3x2 441, 51", 1), ("3, 51x2 3x4", 2))
-  var toy = juggling("3")
+  var toy = Toy.juggling("3")
   screen = toy.press("r{typed}")
   expect has_line(screen, "Pattern {number}: A count can't have a space in it. Is a comma missing?")
   expect toy.press("\r") == screen
 }
 
 test "an entry's collision is named before a space in its count" {
-  var toy = juggling("3")
+  var toy = Toy.juggling("3")
   expect toy.press("r543x2 3, 51").contains("Pattern 1: Collision: the 5 on beat 1")
 }
 
 test "a collision in a routine is explained and drawn" {
-  var toy = juggling("3")
+  var toy = Toy.juggling("3")
   screen = toy.press("r4, 3, 543x0")
   expect prose(screen).contains(
     "Pattern 3: Collision: the 5 on beat 1, the 4 on beat 2 and the 3 on beat 3 all land on beat 6."
@@ -444,7 +376,7 @@ test "a collision in a routine is explained and drawn" {
 }
 
 test "a long routine is written over several lines, and its heading follows it" {
-  var toy = juggling("3")
+  var toy = Toy.juggling("3")
   screen = toy.press("r3, 441, 51, 531, 50505, 801")
   expect has_line(
     screen,
@@ -459,7 +391,7 @@ test "a long routine is written over several lines, and its heading follows it" 
 }
 
 test "at any width, the form has all of a routine, with long patterns cut short" {
-  var toy = juggling("3")
+  var toy = Toy.juggling("3")
   toy.session.resize((each(24..=100), 24))
   toy.app.open(:routine("3, {"441".repeat(5)}, 51, 531, 50505, 801"))
   expect prose(toy.screen()).contains(
@@ -469,7 +401,7 @@ test "at any width, the form has all of a routine, with long patterns cut short"
 }
 
 test "a routine with too many lines leaves room for the strip and the message" {
-  var toy = juggling("3")
+  var toy = Toy.juggling("3")
   toy.session.resize((each(40..=80), 24))
   toy.app.open(:routine("3, 51, ".repeat(100) + "3"))
   screen = toy.screen()
@@ -479,15 +411,9 @@ test "a routine with too many lines leaves room for the strip and the message" {
 }
 
 test "a new pattern ends the routine" {
-  var toy = juggling("3")
+  var toy = Toy.juggling("3")
   _ = toy.press("b441\r")
   expect toy.press("p4\r").starts_with(" 4 fountain") and not toy.app.is_playing
-}
-
-// The heading, without its count of balls.
-fn title(screen: Str) -> Text {
-  words = screen.lines()[0].words().list()
-  words[..words.size - 2].join(" ")
 }
 
 // Whether each digit in the strip's row of throws has the pattern's color.
@@ -500,7 +426,7 @@ fn Toy.has_plain_throws(edit self) -> Bool {
 }
 
 test "k keeps her throws as the pattern, and she carries on from the same beat" {
-  var toy = juggling("3")
+  var toy = Toy.juggling("3")
   before = toy.press("531441")
   expect before.contains("k keep") and not toy.has_plain_throws()
 
@@ -513,20 +439,20 @@ test "k keeps her throws as the pattern, and she carries on from the same beat" 
 }
 
 test "a kept run has the way back that she followed, and b offers it" {
-  var toy = juggling("3")
+  var toy = Toy.juggling("3")
   screen = toy.press("5{right}{right}k")
   expect title(screen) == "522" and has_line(screen, "Beat 4: B goes to beat 9 with a 5.")
   expect toy.has_plain_throws() and row(toy.press("b"), "From") == "522"
 }
 
 test "a kept run leaves out the throws that she rewound, and has its name" {
-  var toy = juggling("3")
+  var toy = Toy.juggling("3")
   screen = toy.press("441531{left.repeat(3)}k")
   expect title(screen) == "441 half box" and has_line(screen, "Beat 4: C goes to beat 8 with a 4.")
 }
 
 test "the way back leads into a kept pattern, and she can keep that run too" {
-  var toy = juggling("51")
+  var toy = Toy.juggling("51")
   expect title(toy.press("7122k")) == "7122"
 
   _ = toy.press("5")
@@ -539,7 +465,7 @@ test "the way back leads into a kept pattern, and she can keep that run too" {
 }
 
 test "a run that's kept from a routine has no bridges, and r still opens with the routine" {
-  var toy = juggling("3")
+  var toy = Toy.juggling("3")
   toy.session.send_keys("r3x2, 51x2\r")
   while toy.app.performance.beat < 8 { toy.wait(1) }
   expect toy.press(" ").contains("Beat 9:")
@@ -552,7 +478,7 @@ test "a run that's kept from a routine has no bridges, and r still opens with th
 }
 
 test "a kept run's repeats aren't shortened, and on beat 1 there's nothing to keep" {
-  var toy = juggling("531")
+  var toy = Toy.juggling("531")
   expect title(toy.press("{right.repeat(6)}k")) == "531531"
   expect has_line(toy.press(left.repeat(6)), "Beat 1: A goes to beat 6 with a 5.")
 
@@ -562,7 +488,7 @@ test "a kept run's repeats aren't shortened, and on beat 1 there's nothing to ke
 
 test "k is a letter like any other in the forms" {
   (form, prefix) = each(("p", ""), ("b", "To: "), ("r", "Pattern 1: "))
-  var toy = juggling("3")
+  var toy = Toy.juggling("3")
   expect has_line(toy.press("441{form}k"), "{prefix}“k” isn't a digit.")
   expect title(toy.press(escape)) == "3 cascade"
 }
@@ -581,7 +507,7 @@ test "when k can't keep a run, it says why in red, and the picture stays as it w
         + "the 4 on beat 2 and the 3 on beat 3 would both land on beat 6.",
     ),
   )
-  var toy = juggling(pattern)
+  var toy = Toy.juggling(pattern)
   toy.session.resize((120, 24))
   before = toy.press(throws).lines().map(line => copy line)
   after = toy.press("k").lines().map(line => copy line)
@@ -596,7 +522,7 @@ test "a run that would collide is refused in words that suppose it started again
     ("3", "52", "3, the 5 on beat 1 and the 2 on beat 4 would both land on beat 6."),
     ("3", "5550", "5, the 5 on beat 3 would land on beat 8, where the 0 needs an empty hand."),
   )
-  var toy = juggling(pattern)
+  var toy = Toy.juggling(pattern)
   expect prose(toy.press("{throws}k"))
     .contains("This run can't repeat. If it started again on beat {supposing}")
 }
@@ -605,7 +531,7 @@ test "k names throws that she hasn't made only as what would follow from startin
   choice: Choice,
   moves: Moves,
 ) {
-  var toy = juggling(samples[choice])
+  var toy = Toy.juggling(samples[choice])
   for move in moves {
     toy.make(move)
     beat = toy.app.performance.beat
@@ -626,7 +552,7 @@ test "k names throws that she hasn't made only as what would follow from startin
 }
 
 test "a routine is only paused when its run can't be kept" {
-  var toy = juggling("3")
+  var toy = Toy.juggling("3")
   toy.session.send_keys("r3x2, 51x2\r")
   while toy.app.performance.beat < 3 { toy.wait(1) }
 
@@ -638,19 +564,19 @@ test "a routine is only paused when its run can't be kept" {
 
 test "each digit key throws its own height" {
   height = each(0..=9)
-  var toy = juggling(if height == 0 { "0" } else { "1" })
+  var toy = Toy.juggling(if height == 0 { "0" } else { "1" })
   _ = toy.press("{height}")
   expect toy.app.performance.beat == 1 and toy.app.performance.throw_on(0).height == height
 }
 
 test "Backspace rewinds too, and = is + without Shift" {
-  var toy = juggling("3")
+  var toy = Toy.juggling("3")
   expect toy.press("{right}{right}\x7f").contains("Beat 2:")
   expect toy.press("= ").contains("Playing at 160 ")
 }
 
 test "the status line says what's thrown next, and who chose it" {
-  var toy = juggling("3")
+  var toy = Toy.juggling("3")
   expect toy.press("8{left}").contains("Beat 1: A goes to beat 9 with an 8, as you chose.")
   expect toy.press("p504\r{right}").contains("Beat 2: no ball lands, so the hand rests with a 0.")
 
@@ -661,7 +587,7 @@ test "the status line says what's thrown next, and who chose it" {
 
 test "the heading counts the balls" {
   (text, count) = each(("0", " 0 balls"), ("1", " 1 ball"), ("97531", " 5 balls"))
-  var toy = juggling(text)
+  var toy = Toy.juggling(text)
   expect toy.screen().lines()[0].trim_end().ends_with(count)
 }
 
@@ -677,13 +603,13 @@ test "Esc on the first screen leads to the cascade" {
 
 test "the juggler is left out below 68 columns" {
   (columns, balls) = each((67, 3), (68, 6))
-  var toy = juggling("3")
+  var toy = Toy.juggling("3")
   toy.session.resize((columns, 24))
   expect toy.screen().count("●") == balls
 }
 
 test "a narrow terminal shows every booked beat, and the only free height" {
-  var toy = juggling("9")
+  var toy = Toy.juggling("9")
   toy.session.resize((30, 24))
   expect row(toy.screen(), "free") == "× × × × × × × × 9"
   expect row(toy.screen(), "lands").starts_with("A B C D E F G H I")
@@ -696,14 +622,10 @@ test "a narrow terminal shows where a collision lands" {
 }
 
 test "a key stays beside its action when the key help wraps" {
-  var toy = juggling("3")
+  var toy = Toy.juggling("3")
   toy.session.resize((each(19..=80), 24))
   screen = toy.screen()
   for (key, action) in key_help { expect screen.contains("{key} {action}") }
-}
-
-fn has_rows(screen: Str, titles: [Str]) -> Bool {
-  titles.all(title => screen.lines().any(line => line.contains(" {title} ")))
 }
 
 test "a short terminal shows a collision and its whole message" {
@@ -717,7 +639,7 @@ test "a short terminal shows a collision and its whole message" {
 }
 
 test "a short terminal shows a routine written out, with its whole strip" {
-  var toy = juggling("3")
+  var toy = Toy.juggling("3")
   toy.session.resize((80, 10))
   screen = toy.press("r3,51")
   expect has_line(screen, "Routine  3,51")
@@ -727,7 +649,7 @@ test "a short terminal shows a routine written out, with its whole strip" {
 }
 
 test "a short terminal shows the juggling, and keys work without their help" {
-  var toy = juggling("3")
+  var toy = Toy.juggling("3")
   toy.session.resize((19, 12))
   screen = toy.screen()
   expect screen.starts_with(" 3 casca…  3 balls")
@@ -754,7 +676,7 @@ test "her cursor stays where it is as the explanation goes and comes back" {
 }
 
 test "beat 999 doesn't run into beat 1000" {
-  var toy = juggling("3")
+  var toy = Toy.juggling("3")
   for _ in 0..995 { toy.app.step() }
 
   expect row(toy.press(""), "beat").words().has("1000")
@@ -767,7 +689,7 @@ fn Toy.pictures(edit self) -> (List<Cell>, List<Cell>) {
 }
 
 test "both pictures move on every tick of a throw" {
-  var toy = juggling("531")
+  var toy = Toy.juggling("531")
 
   // At some other heights, one tick moves the arcs by less than a cell.
   toy.session.resize((80, 25))
@@ -782,38 +704,8 @@ test "both pictures move on every tick of a throw" {
 
 type Extent = Int where 0 <= it <= 100
 
-const all_keys = [
-  "0",
-  "1",
-  "2",
-  "3",
-  "4",
-  "5",
-  "7",
-  "9",
-  "51",
-  "\r",
-  "\t",
-  "\x7f",
-  " ",
-  "p",
-  "b",
-  "r",
-  "k",
-  ",",
-  "x",
-  "r3, 15x1, 801\r",
-  "+",
-  "é",
-  right,
-  left,
-  up,
-  down,
-  escape,
-]
-
 test "no keys break the screen at any size" (columns: Extent, rows: Extent, choices: [u8; 24]) {
-  var toy = if each(true, false) { Toy.new() } else { juggling("531") }
+  var toy = if each(true, false) { Toy.new() } else { Toy.juggling("531") }
   toy.session.resize((columns, rows / 3))
   for choice in choices {
     toy.session.send_keys(all_keys[choice % all_keys.size])
@@ -878,7 +770,7 @@ test "on any screen, help has only the rows that nothing else needs" (
   columns: Width,
   choices: [u8; 8],
 ) {
-  var toy = juggling("531")
+  var toy = Toy.juggling("531")
   toy.session.send_keys(each("", "p", "b", "r"))
   for choice in choices {
     toy.session.send_keys(all_keys[choice % all_keys.size])
@@ -889,7 +781,7 @@ test "on any screen, help has only the rows that nothing else needs" (
 }
 
 test "each kind of screen gives up its help first, and needs only 10 rows at 80 columns" {
-  var toy = juggling("3")
+  var toy = Toy.juggling("3")
   _ = toy.press(
     each(
       "",

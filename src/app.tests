@@ -1,8 +1,4 @@
-fn juggling(text: Str) -> App {
-  var app = App.new()
-  app.juggle(Pattern.parse(text))
-  app
-}
+import ./helpers { app_juggling }
 
 fn App.wait(edit self, ticks: Int) {
   for _ in 0..ticks { @tick() }
@@ -26,7 +22,7 @@ fn App.act(edit self, action: Action) {
 }
 
 test "stepping, rewinding, throwing, keeping or opening a form pauses the playing" {
-  var app = juggling("3")
+  var app = app_juggling("3")
   app.toggle_playing()
   app.wait(each(0, 5, 24))
   app.act(each(Action.all))
@@ -38,7 +34,7 @@ test "stepping, rewinding, throwing, keeping or opening a form pauses the playin
 
 test "the picture moves a tick at a time, in the direction that she went" {
   (action, direction) = each((Action.step, 1), (:throw, 1), (:rewind, -1), (:refused_throw, 0))
-  var app = juggling("3")
+  var app = app_juggling("3")
   app.step()
   app.wait(12)
 
@@ -52,7 +48,7 @@ test "the picture moves a tick at a time, in the direction that she went" {
 }
 
 test "opening a form finishes the throw in the picture" {
-  var app = juggling("3")
+  var app = app_juggling("3")
   app.step()
   app.open(:pattern(Field("")))
   expect app.moment() == 12
@@ -61,7 +57,7 @@ test "opening a form finishes the throw in the picture" {
 test "a refusal lasts until she does something else" {
   (attempt, refused) =
     each((Action.refused_throw, Refused.throw(1, :taken(1))), (:keep, :keep(:no_throws)))
-  var app = juggling("3")
+  var app = app_juggling("3")
   app.act(attempt)
   app.wait(24)
   expect app.refused == refused
@@ -76,7 +72,7 @@ test "a refusal lasts until she does something else" {
 }
 
 test "a minute of playing has as many beats as the tempo says" {
-  var app = juggling("3")
+  var app = app_juggling("3")
   for _ in 0..3 { app.slow_down() }
   for _ in 0..each(0..7) { app.speed_up() }
 
@@ -86,7 +82,7 @@ test "a minute of playing has as many beats as the tempo says" {
 }
 
 test "a new pattern starts paused and a new routine playing, both at the speed that she chose" {
-  var app = juggling("3")
+  var app = app_juggling("3")
   app.speed_up()
   app.perform(Routine.between(Pattern.parse("3"), Pattern.parse("51")) else panic("both have 3"))
   expect app.is_playing and app.beats_per_minute() == 160
@@ -97,7 +93,7 @@ test "a new pattern starts paused and a new routine playing, both at the speed t
 }
 
 test "keeping a run leaves her beat, her speed and the moment in the picture as they were" {
-  var app = juggling("531")
+  var app = app_juggling("531")
   app.speed_up()
   app.toggle_playing()
   app.wait(each(25, 30, 36))

@@ -1,20 +1,17 @@
-import extra/tui { Frame }
 import ./helpers { performing }
 import ./notation { read_routine }
+import ./toy { title_of }
 
 const six_patterns = "3, 441, 51, 531, 50505, 801"
 
-fn drawn(performance: Performance, routine: Routine?, columns: Size) -> Frame {
+// All the patterns here have three balls.
+fn title_at(performance: Performance, routine: Routine?, columns: Size) -> Text {
   // The screen has a margin on each side.
   var session = ui.Session.new((columns - 2, 1))
-  session.render((edit provider) => with ui.View = edit provider { show(performance, routine) })
-}
+  frame =
+    session.render((edit provider) => with ui.View = edit provider { show(performance, routine) })
 
-// Returns the heading without the count of balls, and with brackets round what's marked.
-fn title_of(frame: Frame) -> Text {
-  line =
-    frame.runs()[0].map(run => if run.style.reverse { "[{run.text}]" } else { run.text }).join("")
-  (line.trim_end().strip_suffix("  3 balls") else panic("{line} has no count")).trim_end()
+  title_of(frame, ball_count: 3)
 }
 
 fn title_on(text: Str, beat: Size, columns: Size) -> Text {
@@ -22,7 +19,7 @@ fn title_on(text: Str, beat: Size, columns: Size) -> Text {
   var performance = Performance.of_routine(routine)
   for _ in 1..beat { performance.step() }
 
-  title_of(drawn(performance, routine, columns))
+  title_at(performance, routine, columns)
 }
 
 test "a routine that doesn't fit keeps its current part in sight" {
@@ -41,7 +38,7 @@ test "while she's off the pattern, it shows where she would have been, with no m
   for _ in 0..19 { performance.step() }
 
   performance.throw(9)
-  expect title_of(drawn(performance, routine, 40)) == "… → 51 ×4 → bridge 2 → …"
+  expect title_at(performance, routine, 40) == "… → 51 ×4 → bridge 2 → …"
 }
 
 test "from 40 columns up, parts are whole, and an ellipsis stands just where some are left out" {
@@ -50,7 +47,7 @@ test "from 40 columns up, parts are whole, and an ellipsis stands just where som
   var performance = Performance.of_routine(routine)
   for current, section in routine.sections() {
     for columns in 40..=130 {
-      shown = title_of(drawn(performance, routine, columns)).split_text(" → ").map(part => "{part}")
+      shown = title_at(performance, routine, columns).split_text(" → ").map(part => "{part}")
       kept = shown.filter(part => part != "…")
       start = current - (kept.find("[{parts[current]}]") else panic("{shown} has no mark"))
       end = start + kept.size
@@ -83,7 +80,7 @@ fn check_place_is_in_sight(length: Size, columns: Size) {
   text = long_pattern(length)
   var performance = performing(text)
   for at in 0..length {
-    title = title_of(drawn(performance, none, columns))
+    title = title_at(performance, none, columns)
     (before, some(after)) = title.cut_text("[{text[at..at + 1]}]") else panic("{title} has no mark")
     start = at - before.trim_prefix("…").size
     end = at + 1 + after.trim_suffix("…").size

@@ -1,6 +1,7 @@
 // What several modules' tests share: performances to try, a plain model of juggling, and a way to
 // read a picture.
 import extra/tui { Frame, Style }
+import ./app { App }
 import ./pattern { Pattern }
 import ./performance { Performance }
 import ./schedule { Height }
@@ -24,18 +25,26 @@ pub fn short_patterns(max_size: Size) -> List<Pattern> {
 
 pub fn performing(text: Str) -> Performance { Performance.new(Pattern.parse(text)) }
 
-// Moves that aren't allowed are left out.
-pub fn after_moves(choice: Choice, moves: [Move]) -> Performance {
-  var performance = performing(samples[choice])
-  for move in moves {
-    match move {
-      :step => performance.step()
-      :rewind => if performance.beat > 0 { performance.rewind() }
-      :throw(height) => _ = performance.throw(height) catch _ {}
-    }
-  }
+pub fn app_juggling(text: Str) -> App {
+  var app = App.new()
+  app.juggle(Pattern.parse(text))
+  app
+}
 
-  performance
+// A move that isn't allowed leaves the performance as it was.
+pub fn make_move(edit app: App, move: Move) {
+  match move {
+    :step => app.step()
+    :rewind => app.rewind()
+    :throw(height) => app.throw(height)
+  }
+}
+
+pub fn after_moves(choice: Choice, moves: [Move]) -> Performance {
+  var app = app_juggling(samples[choice])
+  for move in moves { make_move(edit app, move) }
+
+  app.performance
 }
 
 // In this model, bit n of a state is set if a ball lands n beats from now.

@@ -77,35 +77,33 @@ pub fn Toy.press(edit self, keys: Str) -> Text {
   @screen()
 }
 
-pub fn Toy.make(edit self, move: Move) {
-  match move {
-    :step => @app.step()
-    :rewind => @app.rewind()
-    :throw(height) => @app.throw(height)
-  }
+// Returns the heading without the count of balls, and with brackets round what's marked.
+pub fn title_of(frame: Frame, ball_count: Size) -> Text {
+  line =
+    frame.runs()[0].map(run => if run.style.reverse { "[{run.text}]" } else { run.text }).join("")
+  title = line.trim_end().strip_suffix("  {ball_count.with_noun("ball", "balls")}")
+    else panic("{line} doesn't end in its count")
+  title.trim_end()
 }
 
-// The part of the heading that's marked as current.
+pub fn Toy.title(edit self) -> Text {
+  title_of(@frame(), @app.performance.schedule.ball_count()).trim_prefix(" ")
+}
+
+// The part of the title that's in brackets, if any.
 pub fn Toy.marked(edit self) -> Text {
-  @frame().runs()[0].filter(run => run.style.reverse).map(run => run.text).join("")
+  title = @title()
+  (title.cut('[').1 else "").cut_last(']').0
 }
 
-// The heading, without its count of balls.
-pub fn title(screen: Str) -> Text {
-  words = screen.lines()[0].words().list()
-  words[..words.size - 2].join(" ")
-}
-
-// Returns a row of the strip, with single spaces.
+// Returns what follows the title of a field or of a row of the strip, with single spaces.
 pub fn row(screen: Str, title: Str) -> Text {
-  line = screen.lines().first_where(line => line.contains("{title} ")) else panic("no {title}")
-  (line.cut_text(title).1 else "").words().list().join(" ")
-}
+  for line in screen.lines() {
+    padded = "{line} "
+    if padded.cut_text(" {title} ").1 is some(rest) { return prose(rest) }
+  }
 
-pub fn Toy.text_in(edit self, title: Str) -> Text {
-  screen = @screen()
-  typed = screen.lines().filter_map(line => line.strip_prefix(" {title}"))[0]
-  "{typed.trim()}"
+  panic("no {title}")
 }
 
 // The screen's words, wherever its lines were broken.

@@ -1,9 +1,7 @@
-import ./helpers { Cell, Choice, Move, cells_of, first_mishap, performing, samples }
+import ./helpers { Cell, Choice, Move, cells_of, first_mishap, make_move, performing, samples }
 import ./pattern { Pattern }
 import ./repertoire { tricks }
-import ./toy {
-  Moves, Toy, all_keys, down, escape, has_line, has_rows, left, prose, right, row, title, up,
-}
+import ./toy { Moves, Toy, all_keys, down, escape, has_line, has_rows, left, prose, right, row, up }
 
 test "the strip shows the booked beats, the free heights and the throws to come" {
   var toy = Toy.juggling("51")
@@ -124,7 +122,7 @@ test "whatever she did before, the arrows go round the suggestions and what she 
   var toy = Toy.juggling("531441")
   (key, titles): (Str, List<Str>) = each(("p", ["Pattern"]), ("b", ["To", "From"]))
   toy.session.send_keys(key)
-  var own = titles.map(title => toy.text_in(title)), focus = 0
+  var own = titles.map(title => row(toy.screen(), title)), focus = 0
   for typing in typings {
     match typing {
       :retype(draft) => {
@@ -134,7 +132,7 @@ test "whatever she did before, the arrows go round the suggestions and what she 
       }
       :backspace => {
         toy.session.send_keys("\x05\x7f")
-        own[focus] = toy.text_in(titles[focus])
+        own[focus] = row(toy.screen(), titles[focus])
       }
       :home => toy.session.send_keys("\x01")
       :next => toy.session.send_keys(down)
@@ -147,14 +145,14 @@ test "whatever she did before, the arrows go round the suggestions and what she 
   }
 
   title = titles[focus]
-  var stops = suggestions_for(title, if key == "b" { toy.text_in("From") } else { "" })
+  var stops = suggestions_for(title, if key == "b" { row(toy.screen(), "From") } else { "" })
   if not own[focus].is_empty() { stops.push_unique(own[focus]) }
 
   arrow = each(down, up)
   var seen = List<Text>()
   for _ in stops {
     toy.session.send_keys(arrow)
-    seen.push(toy.text_in(title))
+    seen.push(row(toy.screen(), title))
   }
 
   if arrow == up { seen.reverse() }
@@ -201,7 +199,7 @@ test "the heading has a mark just when she's juggling as if she had changed noth
 
   // Rewinding to the start at the end passes each throw again.
   for move in moves + List.filled(moves.size, Move.rewind) {
-    toy.make(move)
+    make_move(edit toy.app, move)
     actual = copy toy.app.performance
     var unchanged = performing(samples[choice])
     while unchanged.beat < actual.beat { unchanged.step() }
@@ -288,7 +286,7 @@ test "a routine is written out and counted as she types it" {
   expect has_line(screen, written) and has_line(screen, message)
 }
 
-test "b still joins two patterns exactly as typed" {
+test "b joins two patterns exactly as typed" {
   var toy = Toy.juggling("3")
   expect toy.press("b15").contains("Bridge there: 45. Bridge back: 30.")
 }
@@ -344,6 +342,9 @@ test "a routine's first mistake is named, and Enter does nothing" {
     ("3x0, 51", "Pattern 1: The count must be from 1 to 99."),
     ("3x100, 51", "Pattern 1: The count must be from 1 to 99."),
     ("3x, 51", "Pattern 1: The count must be from 1 to 99."),
+    ("3x2 3, 51", "Pattern 1: A count can't have a space in it. Is a comma missing?"),
+    ("3x2 441, 51", "Pattern 1: A count can't have a space in it. Is a comma missing?"),
+    ("3, 51x2 3x4", "Pattern 2: A count can't have a space in it. Is a comma missing?"),
     ("3x4", "Add a comma and another pattern."),
     ("3, 51, 4", "No bridge: pattern 1 has 3 balls, and pattern 3 has 4 balls."),
     ("1, 0", "No bridge: pattern 1 has 1 ball, and pattern 2 has 0 balls."),
@@ -351,14 +352,6 @@ test "a routine's first mistake is named, and Enter does nothing" {
   var toy = Toy.juggling("3")
   screen = toy.press("r{typed}")
   expect has_line(screen, message) and toy.press("\r") == screen
-}
-
-test "a missing comma after a count is refused, and Enter does nothing" {
-  (typed, number) = each(("3x2 3, 51", 1), ("3x2 441, 51", 1), ("3, 51x2 3x4", 2))
-  var toy = Toy.juggling("3")
-  screen = toy.press("r{typed}")
-  expect has_line(screen, "Pattern {number}: A count can't have a space in it. Is a comma missing?")
-  expect toy.press("\r") == screen
 }
 
 test "an entry's collision is named before a space in its count" {
@@ -431,7 +424,7 @@ test "k keeps her throws as the pattern, and she carries on from the same beat" 
   expect before.contains("k keep") and not toy.has_plain_throws()
 
   screen = toy.press("k")
-  expect title(screen) == "531441" and toy.marked() == "5"
+  expect toy.title() == "[5]31441"
   expect has_line(screen, "Beat 7: A goes to beat 12 with a 5.")
   throws = toy.app.performance.flights(0, 12).map(flight => flight.height)
   expect digits(throws) == "531441531441" and toy.has_plain_throws()
@@ -441,19 +434,21 @@ test "k keeps her throws as the pattern, and she carries on from the same beat" 
 test "a kept run has the way back that she followed, and b offers it" {
   var toy = Toy.juggling("3")
   screen = toy.press("5{right}{right}k")
-  expect title(screen) == "522" and has_line(screen, "Beat 4: B goes to beat 9 with a 5.")
+  expect toy.title() == "[5]22" and has_line(screen, "Beat 4: B goes to beat 9 with a 5.")
   expect toy.has_plain_throws() and row(toy.press("b"), "From") == "522"
 }
 
 test "a kept run leaves out the throws that she rewound, and has its name" {
   var toy = Toy.juggling("3")
   screen = toy.press("441531{left.repeat(3)}k")
-  expect title(screen) == "441 half box" and has_line(screen, "Beat 4: C goes to beat 8 with a 4.")
+  expect toy.title() == "[4]41 half box"
+  expect has_line(screen, "Beat 4: C goes to beat 8 with a 4.")
 }
 
 test "the way back leads into a kept pattern, and she can keep that run too" {
   var toy = Toy.juggling("51")
-  expect title(toy.press("7122k")) == "7122"
+  _ = toy.press("7122k")
+  expect toy.title() == "[7]122"
 
   _ = toy.press("5")
   flights = toy.app.performance.flights(0, 7)
@@ -461,7 +456,8 @@ test "the way back leads into a kept pattern, and she can keep that run too" {
   expect flights.filter(flight => flight.source is :way_back).map(flight => flight.beat)
     == [5, 6, 7]
   expect toy.press(right.repeat(3)).contains("Beat 9:") and toy.marked() == "7"
-  expect title(toy.press("k")) == "71225304"
+  _ = toy.press("k")
+  expect toy.title() == "[7]1225304"
 }
 
 test "a run that's kept from a routine has no bridges, and r still opens with the routine" {
@@ -470,7 +466,8 @@ test "a run that's kept from a routine has no bridges, and r still opens with th
   while toy.app.performance.beat < 8 { toy.wait(1) }
   expect toy.press(" ").contains("Beat 9:")
 
-  expect title(toy.press("k")) == "33451512" and toy.has_plain_throws()
+  _ = toy.press("k")
+  expect toy.title() == "[3]3451512" and toy.has_plain_throws()
   expect has_line(toy.press(right.repeat(2)), "Beat 11: B goes to beat 15 with a 4.")
   expect row(toy.press("r"), "Routine") == "3x2, 51x2"
   _ = toy.press(escape)
@@ -479,18 +476,20 @@ test "a run that's kept from a routine has no bridges, and r still opens with th
 
 test "a kept run's repeats aren't shortened, and on beat 1 there's nothing to keep" {
   var toy = Toy.juggling("531")
-  expect title(toy.press("{right.repeat(6)}k")) == "531531"
+  _ = toy.press("{right.repeat(6)}k")
+  expect toy.title() == "[5]31531"
   expect has_line(toy.press(left.repeat(6)), "Beat 1: A goes to beat 6 with a 5.")
 
   screen = toy.press("k")
-  expect has_line(screen, "Make a throw first.") and title(screen) == "531531"
+  expect has_line(screen, "Make a throw first.") and toy.title() == "[5]31531"
 }
 
 test "k is a letter like any other in the forms" {
   (form, prefix) = each(("p", ""), ("b", "To: "), ("r", "Pattern 1: "))
   var toy = Toy.juggling("3")
   expect has_line(toy.press("441{form}k"), "{prefix}“k” isn't a digit.")
-  expect title(toy.press(escape)) == "3 cascade"
+  _ = toy.press(escape)
+  expect toy.title() == "[3] cascade"
 }
 
 test "when k can't keep a run, it says why in red, and the picture stays as it was" {
@@ -533,7 +532,7 @@ test "k names throws that she hasn't made only as what would follow from startin
 ) {
   var toy = Toy.juggling(samples[choice])
   for move in moves {
-    toy.make(move)
+    make_move(edit toy.app, move)
     beat = toy.app.performance.beat
     if beat == 0 { continue }
 
@@ -558,7 +557,7 @@ test "a routine is only paused when its run can't be kept" {
 
   screen = toy.press("k")
   expect screen.contains("This run can't repeat.") and not toy.app.is_playing
-  expect title(screen) == "3 ×2 → bridge 4 → 51 ×2 → bridge 2"
+  expect toy.title() == "3 ×2 → bridge 4 → [51 ×2] → bridge 2"
   expect toy.press(right.repeat(4)).contains("with a 2, as part of a bridge.")
 }
 

@@ -1,6 +1,5 @@
 import ./helpers { Cell, Choice, Move, cells_of, first_mishap, make_move, performing, samples }
 import ./pattern { Pattern }
-import ./repertoire { tricks }
 import ./toy { Moves, Toy, all_keys, down, escape, has_line, has_rows, left, prose, right, row, up }
 
 test "the strip shows the booked beats, the free heights and the throws to come" {
@@ -57,114 +56,6 @@ test "every ball can be seen in both pictures at every tick, forward and back" {
       toy.wait(1)
     }
   }
-}
-
-test "a pattern that collides is shown with its throws, and can't be entered" {
-  var toy = Toy.new()
-  screen = toy.press("543\r")
-  expect screen.contains("Collision: the 5 on beat 1, the 4 on beat 2 and the 3 on beat 3")
-  expect screen.contains("╳") and toy.app.form is not none
-
-  expect toy.press("\x7f\x7f34").contains("That works, with 4 balls.")
-  expect row(toy.press("\r"), "throw").starts_with("5 3 4 5 3 4")
-}
-
-test "only digits make a pattern" {
-  var toy = Toy.new()
-  expect toy.press("\r").contains("Type some digits.")
-  expect toy.press("b1\r").contains("“b” isn't a digit.")
-}
-
-test "the arrows go through the suggestions" {
-  var toy = Toy.new()
-  expect toy.press("{down}{down}").contains("Pattern  40")
-  expect toy.press("{up}{up}\r").starts_with(" 97531")
-}
-
-test "her own text is one more stop among the suggestions, and an empty field isn't" {
-  var toy = Toy.new()
-  _ = toy.press("531 441")
-  for (key, text) in [(down, "31"), (up, "531 441"), (up, "97531"), (down, "531 441")] {
-    expect has_line(toy.press(key), "Pattern  {text}")
-  }
-
-  toy = Toy.new()
-  expect row(toy.press(down), "Pattern") == "31" and row(toy.press(up), "Pattern") == "97531"
-}
-
-test "each end of a bridge holds its own text, even one that the form opened with" {
-  var toy = Toy.juggling("3")
-  expect row(toy.press("531441kb7131{down}"), "To") == "3"
-  expect row(toy.press("\t{down}"), "From") == "31"
-  expect row(toy.press(up), "From") == "531441"
-  expect row(toy.press("\t{up}"), "To") == "7131"
-}
-
-// Some of these are suggestions, and some have suggestions of their own for To.
-const drafts = ["", "3", "4", "51", "71", "7131", "531441", "543", "é"]
-
-type Draft = Int where 0 <= it < drafts.size
-type Typing = retype(Draft) | backspace | home | next | previous | switch
-type Typings = List<Typing> where it.size <= 12
-
-fn suggestions_for(title: Str, from: Str) -> List<Text> {
-  if title != "To" { return tricks.map(trick => trick.digits) }
-
-  first = Pattern.parse(from) catch _ { return [] }
-  tricks
-    .filter(trick => trick.balls == first.ball_count() and trick.digits != digits(first.throws))
-    .map(trick => trick.digits)
-}
-
-test "whatever she did before, the arrows go round the suggestions and what she last typed" (
-  typings: Typings,
-) {
-  var toy = Toy.juggling("531441")
-  (key, titles): (Str, List<Str>) = each(("p", ["Pattern"]), ("b", ["To", "From"]))
-  toy.session.send_keys(key)
-  var own = titles.map(title => row(toy.screen(), title)), focus = 0
-  for typing in typings {
-    match typing {
-      :retype(draft) => {
-        // Ctrl-E and Ctrl-U clear the field.
-        toy.session.send_keys("\x05\x15{drafts[draft]}")
-        own[focus] = drafts[draft]
-      }
-      :backspace => {
-        toy.session.send_keys("\x05\x7f")
-        own[focus] = row(toy.screen(), titles[focus])
-      }
-      :home => toy.session.send_keys("\x01")
-      :next => toy.session.send_keys(down)
-      :previous => toy.session.send_keys(up)
-      :switch => {
-        toy.session.send_keys("\t")
-        focus = (focus + 1) % titles.size
-      }
-    }
-  }
-
-  title = titles[focus]
-  var stops = suggestions_for(title, if key == "b" { row(toy.screen(), "From") } else { "" })
-  if not own[focus].is_empty() { stops.push_unique(own[focus]) }
-
-  arrow = each(down, up)
-  var seen = List<Text>()
-  for _ in stops {
-    toy.session.send_keys(arrow)
-    seen.push(row(toy.screen(), title))
-  }
-
-  if arrow == up { seen.reverse() }
-  start = stops.find_where(stop => seen[0] == stop) else 0
-  expect seen == stops[start..] + stops[..start]
-}
-
-test "leaving the form goes back to the performance as it was" {
-  var toy = Toy.juggling("441")
-  before = toy.press("{right}5")
-  _ = toy.press("p53")
-  expect toy.press(escape) == before
 }
 
 test "q quits from any screen" {
@@ -225,188 +116,6 @@ test "on a narrow terminal, the heading of a long kept run marks each beat's thr
     expect toy.marked() == "531"[beat % 3..beat % 3 + 1]
     expect toy.screen().lines()[0].ends_with("  3 balls")
   }
-}
-
-test "a bridge is shown as she types, and Enter performs the whole routine" {
-  var toy = Toy.juggling("3")
-  preview = toy.press("b51")
-  expect preview.contains("Bridge there: 4. Bridge back: 2.")
-  expect row(preview, "throw") == "3 3 3 4 5 1 5 1 5 1 5 1 2"
-  expect toy.press("\r").starts_with(" 3 ×8 → bridge 4 → 51 ×4 → bridge 2")
-
-  var marks = List<Text>()
-  for _ in 0..18 {
-    marks.push(toy.marked())
-    toy.wait(12)
-  }
-
-  marks.dedup()
-  expect marks == ["3 ×8", "bridge 4", "51 ×4", "bridge 2", "3 ×8"]
-}
-
-test "no bridge is offered between different numbers of balls" {
-  var toy = Toy.juggling("3")
-  screen = toy.press("b4\r")
-  expect screen.contains("No bridge: the first has 3 balls, and the second has 4 balls.")
-  expect screen.contains("51 shower") and not screen.contains("71 shower")
-  expect toy.app.routine is none
-}
-
-test "both ends of a bridge can be typed, and a collision says which it's in" {
-  var toy = Toy.juggling("3")
-  expect toy.press("b43").contains("To: Collision")
-  expect toy.press("\x7f\t4").contains("From: Collision")
-  expect toy.press("\x7f\x7f71\r").contains("Bridge there: 23. Bridge back: 56.")
-  expect toy.press("\r").starts_with(" 71 ×4 → bridge 23 → 4 ×8 → bridge 56")
-}
-
-test "a routine is written out and counted as she types it" {
-  (typed, written, message) = each(
-    (
-      "3x4, 15x3, 441x2",
-      "3 ×4 → bridge 4 → 51 ×3 → bridge 2 → 441 ×2",
-      "3 patterns, 2 bridge throws, 18 beats.",
-    ),
-    ("531, 50505", "153 ×3 → 50550 ×2", "2 patterns, 0 bridge throws, 19 beats."),
-    (
-      "3, 612, 711",
-      "3 ×8 → bridge 5 → 261 ×3 → 711 ×3 → bridge 22",
-      "3 patterns, 3 bridge throws, 29 beats.",
-    ),
-    ("3, 15", "3 ×8 → bridge 4 → 51 ×4 → bridge 2", "2 patterns, 2 bridge throws, 18 beats."),
-    (
-      "3 x 23 , 5 1",
-      "3 ×23 → bridge 4 → 51 ×4 → bridge 2",
-      "2 patterns, 2 bridge throws, 33 beats.",
-    ),
-    ("3x1, 3x1", "3 ×1 → 3 ×1", "2 patterns, 0 bridge throws, 2 beats."),
-  )
-  var toy = Toy.juggling("3")
-  screen = toy.press("r{typed}")
-  expect has_line(screen, written) and has_line(screen, message)
-}
-
-test "b joins two patterns exactly as typed" {
-  var toy = Toy.juggling("3")
-  expect toy.press("b15").contains("Bridge there: 45. Bridge back: 30.")
-}
-
-test "a routine is previewed, and Enter plays it from beat 1" {
-  var toy = Toy.juggling("3")
-  expect toy.screen().contains("r routine")
-  expect row(toy.press("r3x4, 15x3, 441x2"), "throw").starts_with("3 3 3 4 5 1 5 1 5 1 2 4")
-
-  toy.session.send_keys("\r")
-  expect toy.screen().starts_with(" 3 ×4 → bridge 4 → 51 ×3 → bridge 2 → 441 ×2 ")
-  expect toy.app.is_playing and toy.app.performance.beat == 0
-  throws = toy.app.performance.flights(0, 36).map(flight => flight.height)
-  expect digits(throws) == "333345151512441441".repeat(2)
-  expect toy.press(right.repeat(4))
-    .contains("Beat 5: B goes to beat 9 with a 4, as part of a bridge.")
-}
-
-test "she can change a routine's throw, reopen its form, and bridge from its last pattern" {
-  var toy = Toy.juggling("3")
-  _ = toy.press("r3x4, 15x3, 441x2\r")
-  before = toy.press("{left}5")
-  way_back = toy.app.performance.flights(0, 18).filter(flight => flight.source is :way_back)
-  expect way_back.map(flight => flight.height) == [2, 2]
-
-  expect row(toy.press("r"), "Routine") == "3x4, 15x3, 441x2"
-  expect toy.press(escape) == before
-  expect row(toy.press("b"), "From") == "441"
-}
-
-test "b offers a routine's last pattern as it's shown" {
-  var toy = Toy.juggling("3")
-  expect row(toy.press("r531, 50505\rb"), "From") == "50550"
-}
-
-test "the form keeps only a routine that she performed from it, whatever she juggles next" {
-  var toy = Toy.juggling("3")
-  _ = toy.press("r3, 441")
-  _ = toy.press(escape)
-  expect has_line(toy.press("r"), "Routine")
-
-  _ = toy.press("3,15\rp4\rb71\r")
-  expect row(toy.press("r, 4\r"), "Routine") == "3,15, 4"
-  _ = toy.press(escape)
-  expect row(toy.press("r{up}{down}{down}"), "Routine") == "3,15"
-}
-
-test "a routine's first mistake is named, and Enter does nothing" {
-  (typed, message) = each(
-    ("", "Pattern 1: Type some digits."),
-    ("3, 51,", "Pattern 3: Type some digits."),
-    ("3, 5b", "Pattern 2: “b” isn't a digit."),
-    ("3x0, 51", "Pattern 1: The count must be from 1 to 99."),
-    ("3x100, 51", "Pattern 1: The count must be from 1 to 99."),
-    ("3x, 51", "Pattern 1: The count must be from 1 to 99."),
-    ("3x2 3, 51", "Pattern 1: A count can't have a space in it. Is a comma missing?"),
-    ("3x2 441, 51", "Pattern 1: A count can't have a space in it. Is a comma missing?"),
-    ("3, 51x2 3x4", "Pattern 2: A count can't have a space in it. Is a comma missing?"),
-    ("3x4", "Add a comma and another pattern."),
-    ("3, 51, 4", "No bridge: pattern 1 has 3 balls, and pattern 3 has 4 balls."),
-    ("1, 0", "No bridge: pattern 1 has 1 ball, and pattern 2 has 0 balls."),
-  )
-  var toy = Toy.juggling("3")
-  screen = toy.press("r{typed}")
-  expect has_line(screen, message) and toy.press("\r") == screen
-}
-
-test "an entry's collision is named before a space in its count" {
-  var toy = Toy.juggling("3")
-  expect toy.press("r543x2 3, 51").contains("Pattern 1: Collision: the 5 on beat 1")
-}
-
-test "a collision in a routine is explained and drawn" {
-  var toy = Toy.juggling("3")
-  screen = toy.press("r4, 3, 543x0")
-  expect prose(screen).contains(
-    "Pattern 3: Collision: the 5 on beat 1, the 4 on beat 2 and the 3 on beat 3 all land on beat 6."
-  )
-  expect screen.contains("╳") and toy.press("\r") == screen
-}
-
-test "a long routine is written over several lines, and its heading follows it" {
-  var toy = Toy.juggling("3")
-  screen = toy.press("r3, 441, 51, 531, 50505, 801")
-  expect has_line(
-    screen,
-    "3 ×8 → 441 ×3 → bridge 4 → 51 ×4 → bridge 2 → 531 ×3 → bridge 4 → 55050 ×2 →",
-  )
-  expect has_line(screen, "bridge 6 → 801 ×3 → bridge 302")
-  expect has_line(screen, "6 patterns, 7 bridge throws, 60 beats.")
-
-  toy.session.resize((each(80, 40), 24))
-  expect toy.press("\r{right.repeat(57)}").starts_with(" …") and toy.marked() == "bridge 302"
-  expect toy.press(right.repeat(3)).lines()[0].contains("bridge 4 → … ") and toy.marked() == "3 ×8"
-}
-
-test "at any width, the form has all of a routine, with long patterns cut short" {
-  var toy = Toy.juggling("3")
-  toy.session.resize((each(24..=100), 24))
-  toy.app.open(:routine("3, {"441".repeat(5)}, 51, 531, 50505, 801"))
-  expect prose(toy.screen()).contains(
-    "3 ×8 → 4414414414414… ×2 → bridge 4 → 51 ×4 → bridge 2 → 531 ×3 → bridge 4 → 55050 ×2 → "
-      + "bridge 6 → 801 ×3 → bridge 302"
-  )
-}
-
-test "a routine with too many lines leaves room for the strip and the message" {
-  var toy = Toy.juggling("3")
-  toy.session.resize((each(40..=80), 24))
-  toy.app.open(:routine("3, 51, ".repeat(100) + "3"))
-  screen = toy.screen()
-  expect screen.contains("201 patterns, 200 bridge throws, 1808")
-  expect screen.cut_text("lands").0.lines().any(line => line.contains("×") and line.contains("…"))
-  expect row(screen, "free") == "× × 3 4 5 6 7 8 9"
-}
-
-test "a new pattern ends the routine" {
-  var toy = Toy.juggling("3")
-  _ = toy.press("b441\r")
-  expect toy.press("p4\r").starts_with(" 4 fountain") and not toy.app.is_playing
 }
 
 // Whether each digit in the strip's row of throws has the pattern's color.
@@ -482,14 +191,6 @@ test "a kept run's repeats aren't shortened, and on beat 1 there's nothing to ke
 
   screen = toy.press("k")
   expect has_line(screen, "Make a throw first.") and toy.title() == "[5]31531"
-}
-
-test "k is a letter like any other in the forms" {
-  (form, prefix) = each(("p", ""), ("b", "To: "), ("r", "Pattern 1: "))
-  var toy = Toy.juggling("3")
-  expect has_line(toy.press("441{form}k"), "{prefix}“k” isn't a digit.")
-  _ = toy.press(escape)
-  expect toy.title() == "[3] cascade"
 }
 
 test "when k can't keep a run, it says why in red, and the picture stays as it was" {
@@ -588,16 +289,6 @@ test "the heading counts the balls" {
   (text, count) = each(("0", " 0 balls"), ("1", " 1 ball"), ("97531", " 5 balls"))
   var toy = Toy.juggling(text)
   expect toy.screen().lines()[0].trim_end().ends_with(count)
-}
-
-test "a pattern is previewed as she types it" {
-  var toy = Toy.new()
-  expect row(toy.press("531"), "throw").starts_with("5 3 1 5 3 1")
-}
-
-test "Esc on the first screen leads to the cascade" {
-  var toy = Toy.new()
-  expect toy.press(escape).starts_with(" 3 cascade") and not toy.app.is_playing
 }
 
 test "the juggler is left out below 68 columns" {

@@ -110,7 +110,3 @@ pub fn row(screen: Str, title: Str) -> Text {
 pub fn prose(screen: Str) -> Text { screen.words().list().join(" ") }
 
 pub fn has_line(screen: Str, text: Str) -> Bool { screen.lines().any(line => line.trim() == text) }
-
-pub fn has_rows(screen: Str, titles: [Str]) -> Bool {
-  titles.all(title => screen.lines().any(line => line.contains(" {title} ")))
-}

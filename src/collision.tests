@@ -1,5 +1,6 @@
 import ./helpers { cells_of, first_mishap }
 import ./pattern { Pattern }
+import ./toy { Toy }
 
 fn problem_in(text: Str) -> Problem {
   _ = Pattern.parse(text) catch problem { return problem }
@@ -142,4 +143,10 @@ test "at any width, two throws that collide are in sight, and so is their landin
   [cross] = cells.filter(cell => cell.char == '╳') else panic("there isn't one cross")
   expect "{first.char}{second.char}" == "{high}3"
   expect (cross.column - first.column) * 3 == (cross.column - second.column) * high
+}
+
+test "a narrow terminal shows where a collision lands" {
+  var toy = Toy.new()
+  toy.session.resize((44, 24))
+  expect toy.press("98").contains("╳")
 }

@@ -1,6 +1,6 @@
-import ./helpers { performing }
+import ./helpers { Choice, Move, make_move, performing, samples }
 import ./notation { read_routine }
-import ./toy { title_of }
+import ./toy { Moves, Toy, left, right, title_of }
 
 const six_patterns = "3, 441, 51, 531, 50505, 801"
 
@@ -109,4 +109,64 @@ test "her place is in sight when a pattern only just fits, or only just doesn't"
   for length in columns - 13..=columns - 9 { check_place_is_in_sight(length, columns) }
 
   check_place_is_in_sight(151, columns)
+}
+
+test "the heading counts the balls" {
+  (text, count) = each(("0", " 0 balls"), ("1", " 1 ball"), ("97531", " 5 balls"))
+  var toy = Toy.juggling(text)
+  expect toy.screen().lines()[0].trim_end().ends_with(count)
+}
+
+test "the heading marks the next throw, unless she has left the pattern" {
+  var toy = Toy.juggling("531")
+  _ = toy.press(right)
+  expect toy.marked() == "3"
+  _ = toy.press("9")
+  expect toy.marked() == ""
+}
+
+test "typing the pattern's own throw isn't leaving the pattern" {
+  var toy = Toy.juggling("531")
+  _ = toy.press("5{left}")
+  expect toy.marked() == "5"
+
+  _ = toy.press("p3\rb51\r")
+  _ = toy.press("{right.repeat(7)}4{left}")
+  expect toy.marked() == "bridge 4"
+}
+
+test "the heading has a mark just when she's juggling as if she had changed nothing" (
+  choice: Choice,
+  moves: Moves,
+) {
+  var toy = Toy.juggling(samples[choice])
+
+  // Rewinding to the start at the end passes each throw again.
+  for move in moves + List.filled(moves.size, Move.rewind) {
+    make_move(edit toy.app, move)
+    actual = copy toy.app.performance
+    var unchanged = performing(samples[choice])
+    while unchanged.beat < actual.beat { unchanged.step() }
+
+    height = unchanged.throw_on(actual.beat).height
+    is_same = actual.schedule.waits.sorted() == unchanged.schedule.waits.sorted()
+      and actual.throw_on(actual.beat).height == height
+    expect toy.marked() == if is_same { "{height}" } else { "" }
+  }
+}
+
+test "the heading follows a pattern that's too long for it" {
+  var toy = Toy.juggling("{"3".repeat(100)}531")
+  expect toy.press(right.repeat(100)).starts_with(" …531 ") and toy.marked() == "5"
+}
+
+test "on a narrow terminal, the heading of a long kept run marks each beat's throw" {
+  var toy = Toy.juggling("531")
+  toy.session.resize((each(40, 60), 24))
+  toy.session.send_keys("{right.repeat(120)}k")
+  for beat in reverse 0..120 {
+    toy.session.send_keys(left)
+    expect toy.marked() == "531"[beat % 3..beat % 3 + 1]
+    expect toy.screen().lines()[0].ends_with("  3 balls")
+  }
 }

@@ -1,6 +1,7 @@
 // These tests read the picture as a player does, by what's above and below each beat's number.
 import ./helpers { Cell, Choice, Move, after_moves, cells_of, performing }
 import ./schedule { Ball }
+import ./toy { Toy, left, right, row }
 
 // The strip's rows are the last four.
 const rows = 20
@@ -12,14 +13,14 @@ const beat_row = 19
 // From the narrowest stage on which each beat has room for its number.
 type Columns = Int where 35 <= it <= 160
 
-// The cells from column `left` on, which is past the juggler and the strip's titles.
-type Timeline { left: Int, cells: List<Cell> }
+// The cells from column `start` on, which is past the juggler and the strip's titles.
+type Timeline { start: Int, cells: List<Cell> }
 
 fn timeline_of(performance: Performance, columns: Int, lag: Int = 0) -> Timeline {
   var frame = Frame.new((columns, rows))
   draw(edit frame, performance, lag)
-  left = frame.text().lines()[lands_row].cut_text("lands").0.char_count() + "lands ".size
-  Timeline { left, cells: cells_of(frame).filter(cell => cell.column >= left) }
+  start = frame.text().lines()[lands_row].cut_text("lands").0.char_count() + "lands ".size
+  Timeline { start, cells: cells_of(frame).filter(cell => cell.column >= start) }
 }
 
 fn Timeline.row(self, row: Int) -> List<Cell> { @cells.filter(cell => cell.row == row) }
@@ -125,7 +126,7 @@ test "each beat has its ball and its throw above it, even as the strip scrolls" 
     expect thrown.style.dim == (beat > performance.beat)
 
     // A ball's letter is wider than a number, so the edge may have cut it.
-    if column == timeline.left or column == columns - 1 { continue }
+    if column == timeline.start or column == columns - 1 { continue }
 
     landing = timeline.at(column, lands_row)
     if ball_on(performance, beat) is some(ball) {
@@ -205,4 +206,57 @@ test "the arc of a throw that has landed stays behind, faded" {
   expect faded.all(cell => cell.style.color == palette.ball_style(0).color)
   expect faded.any(cell => beat_columns[0] < cell.column < beat_columns[1])
   expect faded.all(cell => cell.column <= beat_columns[1])
+}
+
+test "the juggler is left out below 68 columns" {
+  (columns, balls) = each((67, 3), (68, 6))
+  var toy = Toy.juggling("3")
+  toy.session.resize((columns, 24))
+  expect toy.screen().count("●") == balls
+}
+
+test "a narrow terminal shows every booked beat, and the only free height" {
+  var toy = Toy.juggling("9")
+  toy.session.resize((30, 24))
+  expect row(toy.screen(), "free") == "× × × × × × × × 9"
+  expect row(toy.screen(), "lands").starts_with("A B C D E F G H I")
+}
+
+test "beat 999 doesn't run into beat 1000" {
+  var toy = Toy.juggling("3")
+  for _ in 0..995 { toy.app.step() }
+
+  expect row(toy.press(""), "beat").words().has("1000")
+}
+
+test "every ball can be seen in both pictures at every tick, forward and back" {
+  (text, balls) = each(("0", 0), ("3", 3), ("504", 3), ("97531", 5), ("900", 3), ("9", 9))
+  var toy = Toy.juggling(text)
+  for keys in [right, right, "9", right, left, left, " ", "", ""] {
+    toy.session.send_keys(keys)
+    for _ in 0..12 {
+      expect toy.screen().count("●") == 2 * balls
+      toy.wait(1)
+    }
+  }
+}
+
+// The parts of the screen that have the juggler, and the arcs.
+fn Toy.pictures(edit self) -> (List<Cell>, List<Cell>) {
+  cells = cells_of(@frame()).filter(cell => cell.has_dots())
+  (cells.filter(cell => cell.column < 24), cells.filter(cell => cell.column >= 24))
+}
+
+test "both pictures move on every tick of a throw" {
+  var toy = Toy.juggling("531")
+
+  // At some other heights, one tick moves the arcs by less than a cell.
+  toy.session.resize((80, 25))
+  toy.session.send_keys(right)
+  for _ in 0..12 {
+    before = toy.pictures()
+    toy.wait(1)
+    after = toy.pictures()
+    expect after.0 != before.0 and after.1 != before.1
+  }
 }

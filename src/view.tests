@@ -46,76 +46,10 @@ test "Space plays until it's pressed again, at a speed that she can change" {
   expect toy.press("++++++++++").contains("Playing at 280 ")
 }
 
-test "every ball can be seen in both pictures at every tick, forward and back" {
-  (text, balls) = each(("0", 0), ("3", 3), ("504", 3), ("97531", 5), ("900", 3), ("9", 9))
-  var toy = Toy.juggling(text)
-  for keys in [right, right, "9", right, left, left, " ", "", ""] {
-    toy.session.send_keys(keys)
-    for _ in 0..12 {
-      expect toy.screen().count("●") == 2 * balls
-      toy.wait(1)
-    }
-  }
-}
-
 test "q quits from any screen" {
   var toy = Toy.new()
   _ = toy.press(each("q", "3\rq"))
   expect toy.session.has_quit()
-}
-
-test "the heading marks the next throw, unless she has left the pattern" {
-  var toy = Toy.juggling("531")
-  _ = toy.press(right)
-  expect toy.marked() == "3"
-  _ = toy.press("9")
-  expect toy.marked() == ""
-}
-
-test "typing the pattern's own throw isn't leaving the pattern" {
-  var toy = Toy.juggling("531")
-  _ = toy.press("5{left}")
-  expect toy.marked() == "5"
-
-  _ = toy.press("p3\rb51\r")
-  _ = toy.press("{right.repeat(7)}4{left}")
-  expect toy.marked() == "bridge 4"
-}
-
-test "the heading has a mark just when she's juggling as if she had changed nothing" (
-  choice: Choice,
-  moves: Moves,
-) {
-  var toy = Toy.juggling(samples[choice])
-
-  // Rewinding to the start at the end passes each throw again.
-  for move in moves + List.filled(moves.size, Move.rewind) {
-    make_move(edit toy.app, move)
-    actual = copy toy.app.performance
-    var unchanged = performing(samples[choice])
-    while unchanged.beat < actual.beat { unchanged.step() }
-
-    height = unchanged.throw_on(actual.beat).height
-    is_same = actual.schedule.waits.sorted() == unchanged.schedule.waits.sorted()
-      and actual.throw_on(actual.beat).height == height
-    expect toy.marked() == if is_same { "{height}" } else { "" }
-  }
-}
-
-test "the heading follows a pattern that's too long for it" {
-  var toy = Toy.juggling("{"3".repeat(100)}531")
-  expect toy.press(right.repeat(100)).starts_with(" …531 ") and toy.marked() == "5"
-}
-
-test "on a narrow terminal, the heading of a long kept run marks each beat's throw" {
-  var toy = Toy.juggling("531")
-  toy.session.resize((each(40, 60), 24))
-  toy.session.send_keys("{right.repeat(120)}k")
-  for beat in reverse 0..120 {
-    toy.session.send_keys(left)
-    expect toy.marked() == "531"[beat % 3..beat % 3 + 1]
-    expect toy.screen().lines()[0].ends_with("  3 balls")
-  }
 }
 
 // Whether each digit in the strip's row of throws has the pattern's color.
@@ -285,64 +219,11 @@ test "the status line says what's thrown next, and who chose it" {
     .contains("Beat 9: C goes to beat 13 with a 4, as part of a bridge.")
 }
 
-test "the heading counts the balls" {
-  (text, count) = each(("0", " 0 balls"), ("1", " 1 ball"), ("97531", " 5 balls"))
-  var toy = Toy.juggling(text)
-  expect toy.screen().lines()[0].trim_end().ends_with(count)
-}
-
-test "the juggler is left out below 68 columns" {
-  (columns, balls) = each((67, 3), (68, 6))
-  var toy = Toy.juggling("3")
-  toy.session.resize((columns, 24))
-  expect toy.screen().count("●") == balls
-}
-
-test "a narrow terminal shows every booked beat, and the only free height" {
-  var toy = Toy.juggling("9")
-  toy.session.resize((30, 24))
-  expect row(toy.screen(), "free") == "× × × × × × × × 9"
-  expect row(toy.screen(), "lands").starts_with("A B C D E F G H I")
-}
-
-test "a narrow terminal shows where a collision lands" {
-  var toy = Toy.new()
-  toy.session.resize((44, 24))
-  expect toy.press("98").contains("╳")
-}
-
 test "a key stays beside its action when the key help wraps" {
   var toy = Toy.juggling("3")
   toy.session.resize((each(19..=80), 24))
   screen = toy.screen()
   for (key, action) in key_help { expect screen.contains("{key} {action}") }
-}
-
-test "beat 999 doesn't run into beat 1000" {
-  var toy = Toy.juggling("3")
-  for _ in 0..995 { toy.app.step() }
-
-  expect row(toy.press(""), "beat").words().has("1000")
-}
-
-// The parts of the screen that have the juggler, and the arcs.
-fn Toy.pictures(edit self) -> (List<Cell>, List<Cell>) {
-  cells = cells_of(@frame()).filter(cell => cell.has_dots())
-  (cells.filter(cell => cell.column < 24), cells.filter(cell => cell.column >= 24))
-}
-
-test "both pictures move on every tick of a throw" {
-  var toy = Toy.juggling("531")
-
-  // At some other heights, one tick moves the arcs by less than a cell.
-  toy.session.resize((80, 25))
-  toy.session.send_keys(right)
-  for _ in 0..12 {
-    before = toy.pictures()
-    toy.wait(1)
-    after = toy.pictures()
-    expect after.0 != before.0 and after.1 != before.1
-  }
 }
 
 type Extent = Int where 0 <= it <= 100

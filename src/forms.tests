@@ -1,3 +1,4 @@
+import ./palette { alarm, good, plain }
 import ./toy { Toy, down, escape, has_line, left, prose, right, row, up }
 
 test "a pattern is previewed as she types it" {
@@ -19,6 +20,18 @@ test "only digits make a pattern" {
   var toy = Toy.new()
   expect toy.press("\r").contains("Type some digits.")
   expect toy.press("b1\r").contains("“b” isn't a digit.")
+}
+
+test "a pattern's message is green, a mistake's is red, and an empty field's has no color" {
+  (typed, message, style) = each(
+    ("1", "That works, with 1 ball.", good),
+    ("0", "That works, with 0 balls.", good),
+    ("", "Type some digits.", plain),
+    ("+", "“+” isn't a digit.", alarm),
+  )
+  var toy = Toy.juggling("3")
+  _ = toy.press("p{typed}")
+  expect toy.says(message, style)
 }
 
 test "Esc on the first screen leads to the cascade" {
@@ -148,6 +161,36 @@ test "b joins two patterns exactly as typed" {
   expect toy.press("b15").contains("Bridge there: 45. Bridge back: 30.")
 }
 
+test "patterns that need no bridge follow each other directly" {
+  var toy = Toy.juggling("3")
+  _ = toy.press("b531")
+  expect toy.says("Bridge there: none needed. Bridge back: none needed.", good)
+  _ = toy.press("\r")
+  expect toy.title() == "[3 ×8] → 531 ×3"
+}
+
+// The numbers of balls whose well-known patterns are listed.
+fn listed(screen: Str) -> List<Int> {
+  screen.lines().filter_map(line => line.cut_text(" balls  ").0.trim().to_int())
+}
+
+test "To has no suggestions if no well-known pattern has as many balls" {
+  var toy = Toy.juggling("1")
+  screen = toy.press("b{down}")
+  expect listed(screen).is_empty() and row(screen, "To") == ""
+  expect toy.says("To: Type some digits.", plain)
+
+  _ = toy.press("31")
+  expect toy.says("No bridge: the first has 1 ball, and the second has 2 balls.", alarm)
+}
+
+test "while From isn't a pattern, all the well-known ones are listed" {
+  var toy = Toy.juggling("3")
+  expect listed(toy.press("b51\ta")) == [2, 3, 4, 5] and toy.says("From: “a” isn't a digit.", alarm)
+  expect listed(toy.press("\x7f\x7f")) == [2, 3, 4, 5]
+    and toy.says("From: Type some digits.", plain)
+}
+
 test "no bridge is offered between different numbers of balls" {
   var toy = Toy.juggling("3")
   screen = toy.press("b4\r")
@@ -193,6 +236,24 @@ test "a routine is written out and counted as she types it" {
   var toy = Toy.juggling("3")
   screen = toy.press("r{typed}")
   expect has_line(screen, written) and has_line(screen, message)
+}
+
+test "a routine's message has its color, and the well-known patterns are listed until it works" {
+  (typed, message, style) = each(
+    ("3x4", "Add a comma and another pattern.", plain),
+    ("3x0", "Pattern 1: The count must be from 1 to 99.", alarm),
+    ("3,51", "2 patterns, 2 bridge throws, 18 beats.", good),
+  )
+  var toy = Toy.juggling("3")
+  screen = toy.press("r{typed}")
+  expected: List<Int> = if style == good { [] } else { [2, 3, 4, 5] }
+  expect toy.says(message, style) and listed(screen) == expected
+}
+
+test "a routine's counts have no commas, however large they are" {
+  var toy = Toy.juggling("3")
+  toy.session.send_keys("r\x1b[200~{"3, 51,".repeat(499)}3, 51\x1b[201~")
+  expect toy.says("1000 patterns, 1000 bridge throws, 9000 beats.", good)
 }
 
 test "a routine is previewed, and Enter plays it from beat 1" {

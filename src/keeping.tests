@@ -79,6 +79,14 @@ test "a kept run's repeats aren't shortened, and on beat 1 there's nothing to ke
   expect has_line(screen, "Make a throw first.") and toy.title() == "[5]31531"
 }
 
+test "a run with no balls is kept too" {
+  var toy = Toy.juggling("0")
+  screen = toy.press("{right}{right}k")
+  expect toy.title() == "[0]0" and screen.lines()[0].ends_with("  0 balls")
+  expect has_line(screen, "Beat 3: no ball lands, so the hand rests with a 0.")
+  expect row(toy.press("b"), "From") == "00"
+}
+
 test "when k can't keep a run, it says why in red, and the picture stays as it was" {
   (pattern, throws, message) = each(
     ("3", "", "Make a throw first."),

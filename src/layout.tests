@@ -41,6 +41,19 @@ test "a short terminal shows the message below the suggestions" {
   expect has_line(toy.press("x"), "“x” isn't a digit.")
 }
 
+test "a long message takes the key help's rows, and only then the strip's" {
+  (rows, kept): (Size, List<Str>) =
+    each((14, ["lands", "free", "throw", "beat"]), (12, ["lands", "free"]))
+  var toy = Toy.juggling("3")
+  toy.session.resize((19, rows))
+  screen = toy.press("5550k")
+  (above, some(below)) = screen.cut_text("─".repeat(17)) else panic("there's no rule")
+  expect above.lines()[1..].filter_map(line => line.words().first()) == kept
+  expect prose(below)
+    == "This run can't repeat. If it started again on beat 5, "
+      + "the 5 on beat 3 would land on beat 8, where the 0 needs an empty hand."
+}
+
 test "her cursor stays where it is as the explanation goes and comes back" {
   var toy = Toy.new()
   toy.session.resize((80, 9))

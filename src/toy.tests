@@ -1,9 +1,9 @@
 // The whole toy on a terminal that isn't there, and ways to read its screen. The tests of each
 // module that draws or takes keys share these.
 import extra/term_ui as ui
-import extra/tui { Frame }
+import extra/tui { Frame, Style }
 import ./app { App }
-import ./helpers { Move }
+import ./helpers { Move, cells_of }
 import ./view
 
 pub const right = "\x1b[C"
@@ -94,6 +94,13 @@ pub fn Toy.title(edit self) -> Text {
 pub fn Toy.marked(edit self) -> Text {
   title = @title()
   (title.cut('[').1 else "").cut_last(']').0
+}
+
+// Whether this is the whole message, on one line and in this style.
+pub fn Toy.says(edit self, message: Str, style: Style) -> Bool {
+  frame = @frame()
+  at = frame.text().lines().find_where(line => line.trim() == message) else return false
+  cells_of(frame).all(cell => cell.row != at or cell.style == style)
 }
 
 // Returns what follows the title of a field or of a row of the strip, with single spaces.

@@ -1,9 +1,9 @@
-// Shows why digits aren't a pattern, in words and in a picture of the throws that collide.
+// Draws digits that aren't a pattern, with the throws that collide in red.
 import extra/tui { Frame, Style }
 import ./arcs
 import ./axis { Axis }
 import ./palette { alarm, muted }
-import ./pattern { Collision, Problem, height_on }
+import ./pattern { Collision, height_on, start_of_earliest }
 import ./plot { Plot }
 import ./schedule { Height, max_height }
 
@@ -14,56 +14,6 @@ const min_beat_count = max_height + 2
 
 pub const row_titles = ["lands", "throw", " beat"]
 const titles_width = 6
-
-// Whether the words say what does happen, or what would.
-type Mood = does | would
-
-pub fn explain(problem: Problem) -> Text {
-  match problem {
-    :empty => "Type some digits."
-    :not_a_digit(char) => "“{char}” isn't a digit."
-    :collides(throws, collisions) => "Collision: {name_earliest(throws, collisions, :does)}."
-  }
-}
-
-// The strip doesn't show a run's later rounds, so this only supposes them.
-pub fn explain_run(throws: [Height], collisions: [Collision]) -> Text {
-  "If it started again on beat {throws.size + 1}, {name_earliest(throws, collisions, :would)}."
-}
-
-// Returns the beat of the first throw into the collision that happens soonest.
-fn start_of_earliest(throws: [Height], collisions: [Collision]) -> Int {
-  earliest = collisions.min_by(each => (each.first + height_on(throws, each.first), each.first))
-    else panic("digits that collide come with a collision")
-  earliest.first
-}
-
-// Names every throw that lands in the earliest collision.
-fn name_earliest(throws: [Height], collisions: [Collision], mood: Mood) -> Text {
-  first = start_of_earliest(throws, collisions)
-  landing = first + height_on(throws, first)
-  beats = [first] + collisions.filter(each => each.first == first).map(each => each.second)
-  names = beats
-    .filter(beat => beat != landing)
-    .map(beat => "the {height_on(throws, beat)} on beat {beat + 1}")
-
-  on_a_rest = if beats.has(landing) { ", where the 0 needs an empty hand" } else { "" }
-  "{join_with_and(names)} {verb(mood, names.size)} on beat {landing + 1}{on_a_rest}"
-}
-
-table verb(mood: Mood, throw_count: Size) -> Str {
-  :does  | 1 => "lands"
-  :does  | 2 => "both land"
-  :does  | _ => "all land"
-  :would | 1 => "would land"
-  :would | 2 => "would both land"
-  :would | _ => "would all land"
-}
-
-fn join_with_and(items: [Text]) -> Text {
-  last = items.size - 1
-  if last == 0 { items[0] } else { "{items[..last].join(", ")} and {items[last]}" }
-}
 
 // Draws as many beats as fit, from the start or else from just before the earliest collision.
 pub fn draw(edit frame: Frame, throws: [Height], collisions: [Collision]) {

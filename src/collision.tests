@@ -1,39 +1,14 @@
-import ./helpers { cells_of, first_mishap }
-import ./pattern { Pattern }
+import ./helpers { cells_of, first_mishap, problem_in }
+import ./messages
 import ./toy { Toy }
-
-fn problem_in(text: Str) -> Problem {
-  _ = Pattern.parse(text) catch problem { return problem }
-  panic("{text} is a pattern")
-}
-
-test "the explanation names each throw that lands on the beat" {
-  expect explain(problem_in("34"))
-    == "Collision: the 4 on beat 2 and the 3 on beat 3 both land on beat 6."
-  expect explain(problem_in("543"))
-    == "Collision: the 5 on beat 1, the 4 on beat 2 and the 3 on beat 3 all land on beat 6."
-  expect explain(problem_in("10"))
-    == "Collision: the 1 on beat 1 lands on beat 2, where the 0 needs an empty hand."
-}
-
-test "a run's collision is supposed, however many throws it has" {
-  :collides(throws, collisions) = problem_in("543") else panic("they aren't digits")
-  expect explain_run(throws, collisions)
-    == "If it started again on beat 4, the 5 on beat 1, "
-      + "the 4 on beat 2 and the 3 on beat 3 would all land on beat 6."
-}
-
-test "a low throw that collides sooner is explained, and not a high one before it" {
-  expect explain(problem_in("921"))
-    == "Collision: the 2 on beat 2 and the 1 on beat 3 both land on beat 4."
-}
 
 const digit_set = ascii_set("0123456789")
 
 fn check_first_mishap_is_shown(throws: [Height]) {
   (landing, thrown) = first_mishap(throws) else return
   text = pattern.digits(throws)
-  parts = explain(problem_in(text)).split_text("on beat ").list()
+  message = messages.for_problem("", problem_in(text))
+  parts = message.text.split_text("on beat ").list()
   named = parts[1..].filter_map(part => part[..part.bytes.skip(0, digit_set)].to_int())
   expect named == thrown.filter(beat => beat != landing) + [landing]
 

@@ -1,10 +1,11 @@
 // The screens on which the player types patterns. Each shows what it would do as she types.
 import extra/term_ui as ui
-import extra/tui { Run, Style }
+import extra/tui { Run }
 import ./collision
 import ./field { Field }
 import ./heading
 import ./layout { Help, Message }
+import ./messages
 import ./notation { Mistake, read_routine }
 import ./palette { muted, strong }
 import ./pattern { Collision, Pattern, Problem, digits }
@@ -24,7 +25,7 @@ type Picture =
   | routine(Routine)
 
 // What a form makes of the text in its fields.
-data Answer { picture: Picture, message: Text, style: Style }
+data Answer { picture: Picture, message: Message }
 
 // Returns the pattern once she has entered one.
 pub fn ask_for_pattern(edit typed: Field) -> Pattern? {
@@ -85,7 +86,7 @@ pub fn ask_for_routine(edit typed: Text) -> Routine? {
 fn show_form(title: Str, help: Help, answer: Answer, field_count: Size, fields: fn()) {
   layout.show(
     help,
-    Message { text: answer.message, style: answer.style },
+    answer.message,
     content_rows: field_count + least_rows(answer.picture),
     title: () => ui.label(title, style: strong),
     content: () => {
@@ -97,65 +98,48 @@ fn show_form(title: Str, help: Help, answer: Answer, field_count: Size, fields: 
 
 fn answer_pattern(typed: Str) -> Answer {
   pattern = Pattern.parse(typed) catch problem { return answer_problem("", problem, tricks) }
-  message = "That works, with {balls(pattern.ball_count())}."
-  Answer { picture: :pattern(pattern), message, style: palette.good }
+  Answer { message: messages.for_pattern(pattern), picture: :pattern(pattern) }
 }
 
 fn answer_bridge(from: Str, to: Str, partners: [Trick]) -> Answer {
   first = Pattern.parse(from) catch problem { return answer_problem("From: ", problem, tricks) }
   second = Pattern.parse(to) catch problem { return answer_problem("To: ", problem, partners) }
-  routine = Routine.between(first, second) else {
-    message = "No bridge: the first has {balls(first.ball_count())}, "
-      + "and the second has {balls(second.ball_count())}."
-    return Answer { picture: :suggestions(partners), message, style: palette.alarm }
+  routine = Routine.between(first, second) else return Answer {
+    message: messages.for_no_bridge(first, second),
+    picture: :suggestions(partners),
   }
 
-  (there, back) = (bridge_text(routine.bridges[0]), bridge_text(routine.bridges[1]))
-  message = "Bridge there: {there}. Bridge back: {back}."
-  Answer { picture: :bridge(routine), message, style: palette.good }
+  message = messages.for_bridges(routine.bridges[0], routine.bridges[1])
+  Answer { message, picture: :bridge(routine) }
 }
 
 fn answer_routine(typed: Str) -> Answer {
   routine = read_routine(typed) catch mistake { return answer_mistake(mistake) }
-  Answer { message: summary(routine), picture: :routine(routine), style: palette.good }
+  Answer { message: messages.for_routine(routine), picture: :routine(routine) }
 }
-
-fn summary(routine: Routine) -> Text {
-  throws = routine.bridges.sum(bridge => bridge.size)
-  beats = routine.sections().sum(section => section.beats())
-  "{routine.entries.size} patterns, {bridge_throws(throws)}, {beats} beats."
-}
-
-fn bridge_throws(count: Int) -> Text {
-  if count == 1 { "1 bridge throw" } else { "{count} bridge throws" }
-}
-
-expect bridge_throws(1) == "1 bridge throw"
 
 fn answer_mistake(mistake: Mistake) -> Answer {
-  (message, style): (Text, Style) = match mistake {
-    :bad_pattern(at, problem) => return answer_problem("Pattern {at + 1}: ", problem, tricks)
-    :space_in_count(at) =>
-      ("Pattern {at + 1}: A count can't have a space in it. Is a comma missing?", palette.alarm)
-    :bad_count(at) => ("Pattern {at + 1}: The count must be from 1 to 99.", palette.alarm)
-    :alone => ("Add a comma and another pattern.", palette.plain)
-    :other_balls(at, count, first_count) => (
-      "No bridge: pattern 1 has {balls(first_count)}, and pattern {at + 1} has {balls(count)}.",
-      palette.alarm,
-    )
+  picture: Picture = if mistake is :bad_pattern(_, problem) {
+    picture_of(problem, tricks)
+  } else {
+    :suggestions(tricks)
   }
 
-  Answer { picture: :suggestions(tricks), message, style }
+  Answer { message: messages.for_mistake(mistake), picture }
 }
 
 fn answer_problem(prefix: Str, problem: Problem, suggestions: [Trick]) -> Answer {
-  picture: Picture = match problem {
+  Answer {
+    message: messages.for_problem(prefix, problem),
+    picture: picture_of(problem, suggestions),
+  }
+}
+
+fn picture_of(problem: Problem, suggestions: [Trick]) -> Picture {
+  match problem {
     :collides(throws, collisions) => :collision(throws, collisions)
     :empty | :not_a_digit(_) => :suggestions(suggestions)
   }
-
-  style = if problem is :empty { palette.plain } else { palette.alarm }
-  Answer { picture, message: prefix + collision.explain(problem), style }
 }
 
 // Returns the other well-known patterns with as many balls as this one.
@@ -163,10 +147,6 @@ fn partners_of(typed: Str) -> List<Trick> {
   pattern = Pattern.parse(typed) catch _ { return [] }
   (ball_count, own_digits) = (pattern.ball_count(), digits(pattern.throws))
   tricks.filter(trick => trick.balls == ball_count and trick.digits != own_digits)
-}
-
-fn bridge_text(throws: [Height]) -> Text {
-  if throws.is_empty() { "none needed" } else { digits(throws) }
 }
 
 // Returns true at Enter.
@@ -246,5 +226,3 @@ fn list_suggestions(suggestions: [Trick]) {
     }
   })
 }
-
-fn balls(count: Size) -> Text { count.with_noun("ball", "balls") }

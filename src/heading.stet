@@ -1,6 +1,7 @@
 // The top line: what's being juggled, with a mark at the place that it has reached.
 import extra/term_ui as ui
 import extra/tui { Run, Style }
+import ./messages
 import ./palette { muted, strong }
 import ./pattern { digits }
 import ./performance { Performance }
@@ -33,7 +34,7 @@ pub fn show(performance: Performance, routine: Routine?) {
       ui.styled_text(title, wraps: false)
     })
 
-    ui.label(performance.schedule.ball_count().with_noun("ball", "balls"))
+    ui.label(messages.balls(performance.schedule.ball_count()))
   })
 }
 

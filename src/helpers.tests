@@ -2,7 +2,7 @@
 // read a picture.
 import extra/tui { Frame, Style }
 import ./app { App }
-import ./pattern { Pattern }
+import ./pattern { Pattern, Problem }
 import ./performance { Performance }
 import ./schedule { Height }
 
@@ -21,6 +21,11 @@ pub fn short_patterns(max_size: Size) -> List<Pattern> {
   }
 
   patterns
+}
+
+pub fn problem_in(text: Str) -> Problem {
+  _ = Pattern.parse(text) catch problem { return problem }
+  panic("{text} is a pattern")
 }
 
 pub fn performing(text: Str) -> Performance { Performance.new(Pattern.parse(text)) }

@@ -59,3 +59,10 @@ test "several patterns are joined as trying every start would join them" (
   patterns = picks.map(pick => pool[pick % pool.size])
   expect best_routine(once_each(patterns)) == by_trying_all(patterns)
 }
+
+// The message that counts them has no singular.
+test "a routine never has just one bridge throw" (balls: BallCount, picks: Picks) {
+  pool = short_patterns(3).filter(pattern => pattern.ball_count() == balls)
+  routine = best_routine(once_each(picks.map(pick => pool[pick % pool.size])))
+  expect routine is some(joined) and joined.bridge_positions().size != 1
+}

@@ -71,6 +71,13 @@ fn find_collisions(throws: [Height]) -> List<Collision> {
   collisions
 }
 
+// Returns the beat of the first throw into the collision that happens soonest.
+pub fn start_of_earliest(throws: [Height], collisions: [Collision]) -> Int {
+  earliest = collisions.min_by(each => (each.first + height_on(throws, each.first), each.first))
+    else panic("digits that collide come with a collision")
+  earliest.first
+}
+
 pub fn Pattern.new(take throws: List<Height>) -> Pattern {
   claim succeeds == ((old throws).size > 0 and never_collides(old throws))
   claim if succeeds { result.throws == old throws }

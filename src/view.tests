@@ -63,16 +63,6 @@ test "Backspace rewinds too, and = is + without Shift" {
   expect toy.press("= ").contains("Playing at 160 ")
 }
 
-test "the status line says what's thrown next, and who chose it" {
-  var toy = Toy.juggling("3")
-  expect toy.press("8{left}").contains("Beat 1: A goes to beat 9 with an 8, as you chose.")
-  expect toy.press("p504\r{right}").contains("Beat 2: no ball lands, so the hand rests with a 0.")
-
-  _ = toy.press("p3\rb51\r")
-  expect toy.press(right.repeat(7))
-    .contains("Beat 9: C goes to beat 13 with a 4, as part of a bridge.")
-}
-
 test "a key stays beside its action when the key help wraps" {
   var toy = Toy.juggling("3")
   toy.session.resize((each(19..=80), 24))

@@ -3,10 +3,10 @@ import extra/term_ui as ui
 import extra/tui { Run }
 import ./collision
 import ./field { Field }
-import ./heading
 import ./layout { Help, Message }
 import ./messages
 import ./notation { Mistake, read_routine }
+import ./outline
 import ./palette { muted, strong }
 import ./pattern { Collision, Pattern, Problem, digits }
 import ./performance { Performance }
@@ -195,7 +195,11 @@ fn show_picture(picture: Picture) {
     :pattern(pattern) => preview(Performance.new(pattern))
     :bridge(routine) => preview_routine(routine)
     :routine(routine) => ui.with_size((columns, rows) => {
-      heading.write_out(routine, columns, max_lines: max(rows - strip.Row.all.size, 1))
+      max_lines = max(rows - strip.Row.all.size, 1)
+      for line in outline.lines_of(routine.sections(), columns, max_lines) {
+        ui.styled_text(line, wraps: false)
+      }
+
       preview_routine(routine)
     })
   }

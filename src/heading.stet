@@ -2,21 +2,15 @@
 import extra/term_ui as ui
 import extra/tui { Run, Style }
 import ./messages
+import ./outline { excerpt, part_of }
 import ./palette { muted, strong }
 import ./pattern { digits }
 import ./performance { Performance }
 import ./repertoire
 import ./routine { Routine, Section }
-import ./wrapping
-
-// In a routine, a longer pattern is cut short, to keep the bridges in sight.
-const max_section_width = 14
 
 // A pattern by itself is shown up to this many digits at a time.
 const max_page_size = 50
-
-const arrow = Run { text: " → ", style: muted }
-const ellipsis = Run { text: "…", style: muted }
 
 pub fn show(performance: Performance, routine: Routine?) {
   // There's no mark while she has left the pattern.
@@ -81,22 +75,6 @@ fn routine_title(routine: Routine, position: Int, is_marked: Bool, columns: Size
   excerpt(parts, start, end)
 }
 
-// Writes a whole routine out, on as many lines as it needs. Past `max_lines`, it's cut short.
-pub fn write_out(routine: Routine, columns: Size, max_lines: Size) {
-  require max_lines >= 1
-
-  var phrases: List<List<Run>> = routine.sections().map(section => [part_of(section)])
-  for at in 0..phrases.size - 1 { phrases[at].push(arrow) }
-
-  var lines = wrapping.lines_of(phrases, columns)
-  if lines.size > max_lines {
-    lines.truncate(max_lines)
-    lines[max_lines - 1].push(ellipsis)
-  }
-
-  for line in lines { ui.styled_text(line, wraps: false) }
-}
-
 fn section_at(sections: [Section], position: Int) -> Size {
   var end = 0
   for at, section in sections {
@@ -105,24 +83,6 @@ fn section_at(sections: [Section], position: Int) -> Size {
   }
 
   panic("each of a routine's throws is in a section")
-}
-
-fn part_of(section: Section) -> Run {
-  throws = tui.truncate(digits(section.throws), max_section_width)
-  if section.is_bridge {
-    Run { text: "bridge {throws}", style: palette.source_style(:bridge) }
-  } else {
-    Run { text: "{throws} ×{section.rounds}", style: strong }
-  }
-}
-
-// Joins some of the parts, with an ellipsis on each side where others are left out.
-fn excerpt(parts: [Run], start: Int, end: Int) -> List<Run> {
-  var runs: List<Run> = if start > 0 { [ellipsis, arrow, parts[start]] } else { [parts[start]] }
-  for part in parts[start + 1..end] { runs.extend([arrow, part]) }
-
-  if end < parts.size { runs.extend([arrow, ellipsis]) }
-  runs
 }
 
 fn width(runs: [Run]) -> Int { runs.sum(run => run.text.char_count()) }

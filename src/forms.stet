@@ -14,7 +14,6 @@ import ./repertoire { Trick, tricks }
 import ./routine { Routine }
 import ./schedule { Height }
 import ./stage
-import ./strip
 
 // What a form shows between its fields and its message. `b` has a bridge, and `r` a routine.
 type Picture =
@@ -180,9 +179,9 @@ fn suggesting_input(title: Str, edit field: Field, suggestions: [Trick]) -> Bool
 fn least_rows(picture: Picture) -> Size {
   match picture {
     :suggestions(_) => 0
-    :collision(_, _) => collision.row_titles.size
-    :pattern(_) | :bridge(_) => strip.Row.all.size
-    :routine(_) => 1 + strip.Row.all.size
+    :collision(_, _) => collision.strip_rows.size
+    :pattern(_) | :bridge(_) => stage.strip_rows.size
+    :routine(_) => 1 + stage.strip_rows.size
   }
 }
 
@@ -195,7 +194,7 @@ fn show_picture(picture: Picture) {
     :pattern(pattern) => preview(Performance.new(pattern))
     :bridge(routine) => preview_routine(routine)
     :routine(routine) => ui.with_size((columns, rows) => {
-      max_lines = max(rows - strip.Row.all.size, 1)
+      max_lines = max(rows - stage.strip_rows.size, 1)
       for line in outline.lines_of(routine.sections(), columns, max_lines) {
         ui.styled_text(line, wraps: false)
       }

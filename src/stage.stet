@@ -3,6 +3,7 @@ import extra/tui { Frame }
 import ./app { ticks_per_beat }
 import ./arcs
 import ./axis { Axis }
+import ./framing { Row, Rows }
 import ./juggler
 import ./palette
 import ./performance { Performance }
@@ -10,7 +11,7 @@ import ./plot { Plot }
 import ./schedule { max_height }
 import ./strip
 
-const titles_width = 6
+pub const strip_rows: List<Row> = [:lands, :free, :throw, :beat]
 
 // A narrower stage leaves out the juggler, to keep room for the strip.
 const min_columns_for_juggler = 66
@@ -25,19 +26,14 @@ pub fn draw(edit frame: Frame, performance: Performance, lag: Int = 0) {
     plot.draw(edit frame)
   }
 
-  left = if has_juggler { juggler.width + 1 } else { titles_width }
-  strip_top = max(frame.rows - strip.Row.all.size, 0)
-  for row in strip.Row.all {
-    frame.put(left - titles_width, strip_top + Int(row), row.title.pad_start(5), palette.muted)
-  }
-
-  var timeline = Frame.new((max(frame.columns - left, 0), frame.rows))
-  draw_timeline(edit timeline, strip_top, performance, time)
-  frame.put_frame(left, 0, timeline)
+  min_left = if has_juggler { juggler.width + 1 } else { 0 }
+  framing.draw(edit frame, strip_rows, min_left, (edit timeline, rows) => {
+    draw_timeline(edit timeline, rows, performance, time)
+  })
 }
 
 // The present stays in one column, with room after it for the highest throw, and the beats scroll.
-fn draw_timeline(edit frame: Frame, strip_top: Int, performance: Performance, time: Int) {
+fn draw_timeline(edit frame: Frame, rows: Rows, performance: Performance, time: Int) {
   widest_that_fits = max((frame.columns - 2) / max_height, 1)
   beat_width = min((frame.columns / 13).clamp(3, 7), widest_that_fits)
   now_column = max(frame.columns - max_height * beat_width - 3, 1)
@@ -45,11 +41,11 @@ fn draw_timeline(edit frame: Frame, strip_top: Int, performance: Performance, ti
 
   // A ball that's in sight may have been thrown well before the left edge.
   flights = performance.flights(now_column / beat_width + max_height + 2, max_height + 2)
-  strip.draw(edit frame, strip_top, axis, performance, flights)
+  strip.draw(edit frame, rows, axis, performance, flights)
 
-  for row in 0..strip_top { frame.put(now_column, row, "┊", palette.muted) }
+  for row in 0..rows.top { frame.put(now_column, row, "┊", palette.muted) }
 
-  var plot = Plot.new(frame.columns, strip_top)
+  var plot = Plot.new(frame.columns, rows.top)
   arcs.add_flights(edit plot, axis, flights, in_beats(time))
   plot.draw(edit frame)
 }

@@ -8,7 +8,6 @@ import ./layout { Help }
 import ./messages
 import ./pattern { digits }
 import ./stage
-import ./strip
 
 const key_help = [
   ("→", "step"),
@@ -56,7 +55,7 @@ fn show_performance(edit app: App) {
   layout.show(
     Help { keys: key_help },
     messages.status(app),
-    content_rows: strip.Row.all.size,
+    content_rows: stage.strip_rows.size,
     title: () => heading.show(app.performance, app.routine),
     content: () => ui.canvas((edit frame) => stage.draw(edit frame, app.performance, app.lag)),
   )

@@ -4,6 +4,9 @@ import extra/tui { Run, Style }
 import ./palette { muted, strong }
 import ./wrapping
 
+// The blank columns on each side of the screen.
+pub const margin = 1
+
 // The explanation goes under the title, and the keys that work here go under the message.
 pub data Help { explanation: Text = "", keys: [(Str, Str)] }
 

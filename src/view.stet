@@ -30,7 +30,7 @@ pub fn show(edit app: App) {
     is_quit
   })
 
-  ui.column(height: :fill, padding: (1, 0), () => {
+  ui.column(height: :fill, padding: (layout.margin, 0), () => {
     if app.form is none { show_performance(edit app) } else { show_form(edit app) }
   })
 }

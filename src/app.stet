@@ -1,6 +1,6 @@
 // The state of the toy, and what the player can do to it.
 import ./field { Field }
-import ./pattern { Pattern }
+import ./pattern { Pattern, digits }
 import ./performance { Performance, RunProblem }
 import ./routine { Routine }
 import ./schedule { Height, Refusal }
@@ -15,6 +15,9 @@ type Tempo = Int where 0 <= it < tempos.size
 
 // A screen for typing, with what has been typed on it.
 pub type Form = pattern(Field) | bridge(from: Field, to: Field) | routine(Text)
+
+// What a form gives her to perform. `b` has a bridge, and `r` a routine.
+pub type Act = pattern(Pattern) | bridge(Routine) | routine(Routine, typed: Text)
 
 // Something that she tried, and why it wasn't done.
 pub type Refused = throw(Height, Refusal) | keep(RunProblem)
@@ -41,26 +44,40 @@ pub fn App.new() -> App {
   App { form: :pattern(Field("")), performance: Performance.new(cascade) }
 }
 
-pub fn App.open(edit self, take form: Form) {
+pub fn App.open_pattern_form(edit self) { @open(:pattern(Field(""))) }
+
+pub fn App.open_bridge_form(edit self) {
+  @open(:bridge(Field(digits(@latest_pattern().throws)), Field("")))
+}
+
+pub fn App.open_routine_form(edit self) { @open(:routine(@typed_routine)) }
+
+fn App.open(edit self, take form: Form) {
   @pause()
   @lag = 0
   @form = form
 }
 
-pub fn App.juggle(edit self, take pattern: Pattern) {
-  self = App { performance: Performance.new(pattern), typed_routine: @typed_routine, tempo: @tempo }
+pub fn App.start(edit self, take act: Act) {
+  match take act {
+    :pattern(pattern) => @begin(Performance.new(pattern))
+    :bridge(routine) => @play(routine)
+    :routine(routine, typed) => {
+      @typed_routine = typed
+      @play(routine)
+    }
+  }
 }
 
-pub fn App.perform(edit self, take routine: Routine) {
-  if @form is some(:routine(typed)) { @typed_routine = typed }
+fn App.play(edit self, take routine: Routine) {
+  @begin(Performance.of_routine(routine))
+  @routine = routine
+  @is_playing = true
+}
 
-  self = App {
-    performance: Performance.of_routine(routine),
-    routine,
-    typed_routine: @typed_routine,
-    is_playing: true,
-    tempo: @tempo,
-  }
+// Only her speed and the text of her last routine outlast a performance.
+fn App.begin(edit self, take performance: Performance) {
+  self = App { performance, typed_routine: @typed_routine, tempo: @tempo }
 }
 
 // The pattern that she's likeliest to want a bridge from.

@@ -17,7 +17,7 @@ fn App.act(edit self, action: Action) {
     :throw => @throw(5)
     :refused_throw => @throw(1)
     :keep => @keep()
-    :open => @open(:pattern(Field("")))
+    :open => @open_pattern_form()
   }
 }
 
@@ -50,7 +50,7 @@ test "the picture moves a tick at a time, in the direction that she went" {
 test "opening a form finishes the throw in the picture" {
   var app = app_juggling("3")
   app.step()
-  app.open(:pattern(Field("")))
+  app.open_pattern_form()
   expect app.moment() == 12
 }
 
@@ -84,11 +84,12 @@ test "a minute of playing has as many beats as the tempo says" {
 test "a new pattern starts paused and a new routine playing, both at the speed that she chose" {
   var app = app_juggling("3")
   app.speed_up()
-  app.perform(Routine.between(Pattern.parse("3"), Pattern.parse("51")) else panic("both have 3"))
+  routine = Routine.between(Pattern.parse("3"), Pattern.parse("51")) else panic("both have 3")
+  app.start(each(Act.bridge(routine), Act.routine(routine, "3, 51")))
   expect app.is_playing and app.beats_per_minute() == 160
   expect app.latest_pattern().throws == [5, 1]
 
-  app.juggle(Pattern.parse("4"))
+  app.start(:pattern(Pattern.parse("4")))
   expect not app.is_playing and app.beats_per_minute() == 160
 }
 

@@ -346,7 +346,7 @@ test "a long routine is written over several lines, and its heading follows it" 
 test "at any width, the form has all of a routine, with long patterns cut short" {
   var toy = Toy.juggling("3")
   toy.session.resize((each(24..=100), 24))
-  toy.app.open(:routine("3, {"441".repeat(5)}, 51, 531, 50505, 801"))
+  toy.app.form = :routine("3, {"441".repeat(5)}, 51, 531, 50505, 801")
   expect prose(toy.screen()).contains(
     "3 ×8 → 4414414414414… ×2 → bridge 4 → 51 ×4 → bridge 2 → 531 ×3 → bridge 4 → 55050 ×2 → "
       + "bridge 6 → 801 ×3 → bridge 302"
@@ -356,7 +356,7 @@ test "at any width, the form has all of a routine, with long patterns cut short"
 test "a routine with too many lines leaves room for the strip and the message" {
   var toy = Toy.juggling("3")
   toy.session.resize((each(40..=80), 24))
-  toy.app.open(:routine("3, 51, ".repeat(100) + "3"))
+  toy.app.form = :routine("3, 51, ".repeat(100) + "3")
   screen = toy.screen()
   expect screen.contains("201 patterns, 200 bridge throws, 1808")
   expect screen.cut_text("lands").0.lines().any(line => line.contains("×") and line.contains("…"))

@@ -32,7 +32,7 @@ pub fn performing(text: Str) -> Performance { Performance.new(Pattern.parse(text
 
 pub fn app_juggling(text: Str) -> App {
   var app = App.new()
-  app.juggle(Pattern.parse(text))
+  app.start(:pattern(Pattern.parse(text)))
   app
 }
 

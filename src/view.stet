@@ -1,12 +1,10 @@
 // What the screen shows, and what each key does.
 import extra/term_ui as ui
 import ./app { App }
-import ./field { Field }
 import ./forms
 import ./heading
 import ./layout { Help }
 import ./messages
-import ./pattern { digits }
 import ./stage
 
 const key_help = [
@@ -37,15 +35,15 @@ pub fn show(edit app: App) {
 
 fn show_form(edit app: App) {
   if edit app.form is some(:pattern(typed)) {
-    if forms.ask_for_pattern(edit typed) is some(pattern) { app.juggle(pattern) }
+    if forms.ask_for_pattern(edit typed) is some(pattern) { app.start(:pattern(pattern)) }
   }
 
   if edit app.form is some(:bridge(from, to)) {
-    if forms.ask_for_bridge(edit from, edit to) is some(routine) { app.perform(routine) }
+    if forms.ask_for_bridge(edit from, edit to) is some(routine) { app.start(:bridge(routine)) }
   }
 
   if edit app.form is some(:routine(typed)) {
-    if forms.ask_for_routine(edit typed) is some(routine) { app.perform(routine) }
+    if forms.ask_for_routine(edit typed) is some(routine) { app.start(:routine(routine, typed)) }
   }
 
   if ui.is_pressed(:escape) { app.form = none }
@@ -71,12 +69,9 @@ fn handle_keys(edit app: App) {
   if ui.is_pressed(:char(' ')) { app.toggle_playing() }
   if ui.is_pressed(:char('+')) or ui.is_pressed(:char('=')) { app.speed_up() }
   if ui.is_pressed(:char('-')) { app.slow_down() }
-  if ui.is_pressed(:char('p')) { app.open(:pattern(Field(""))) }
-  if ui.is_pressed(:char('b')) {
-    app.open(:bridge(Field(digits(app.latest_pattern().throws)), Field("")))
-  }
-
-  if ui.is_pressed(:char('r')) { app.open(:routine(app.typed_routine)) }
+  if ui.is_pressed(:char('p')) { app.open_pattern_form() }
+  if ui.is_pressed(:char('b')) { app.open_bridge_form() }
+  if ui.is_pressed(:char('r')) { app.open_routine_form() }
 
   for height, digit in "0123456789".bytes {
     if ui.is_pressed(:char(Char(digit))) { app.throw(height) }

@@ -1,33 +1,22 @@
 // The screens on which the player types patterns. Each shows what it would do as she types.
 import extra/term_ui as ui
-import extra/tui { Run }
-import ./collision
+import ./app { Act }
 import ./field { Field }
 import ./layout { Help, Message }
 import ./messages
 import ./notation { Mistake, read_routine }
-import ./outline
 import ./palette { muted, strong }
-import ./pattern { Collision, Pattern, Problem, digits }
+import ./pattern { Pattern, Problem, digits }
 import ./performance { Performance }
+import ./picture { Picture }
 import ./repertoire { Trick, tricks }
 import ./routine { Routine }
-import ./schedule { Height }
-import ./stage
-
-// What a form shows between its fields and its message. `b` has a bridge, and `r` a routine.
-type Picture =
-  | suggestions(List<Trick>)
-  | collision(throws: List<Height>, collisions: List<Collision>)
-  | pattern(Pattern)
-  | bridge(Routine)
-  | routine(Routine)
 
 // What a form makes of the text in its fields.
-data Answer { picture: Picture, message: Message }
+data Answer { message: Message, picture: Picture, act: Act? = none }
 
 // Returns the pattern once she has entered one.
-pub fn ask_for_pattern(edit typed: Field) -> Pattern? {
+pub fn ask_for_pattern(edit typed: Field) -> Act? {
   help = Help {
     explanation: "Each digit says how many beats pass before that ball is thrown again.",
     keys: [("enter", "juggle"), ("↑↓", "suggestions"), ("esc", "back"), ("q", "quit")],
@@ -39,11 +28,11 @@ pub fn ask_for_pattern(edit typed: Field) -> Pattern? {
     is_entered = suggesting_input("Pattern", edit typed, tricks)
   })
 
-  if is_entered and answer.picture is :pattern(pattern) { pattern } else { none }
+  if is_entered { answer.act } else { none }
 }
 
 // Returns the routine once she has entered two patterns that can be bridged.
-pub fn ask_for_bridge(edit from: Field, edit to: Field) -> Routine? {
+pub fn ask_for_bridge(edit from: Field, edit to: Field) -> Act? {
   keys = [
     ("enter", "perform"),
     ("tab", "switch"),
@@ -61,11 +50,11 @@ pub fn ask_for_bridge(edit from: Field, edit to: Field) -> Routine? {
     ui.autofocus("To")
   })
 
-  if is_entered and answer.picture is :bridge(routine) { routine } else { none }
+  if is_entered { answer.act } else { none }
 }
 
 // Returns the routine once she has entered one that has no mistake.
-pub fn ask_for_routine(edit typed: Text) -> Routine? {
+pub fn ask_for_routine(edit typed: Text) -> Act? {
   help = Help {
     explanation: "Put commas between them, as in 3, 51x6, 531. An x gives a count of rounds.",
     keys: [("enter", "perform"), ("esc", "back"), ("q", "quit")],
@@ -78,7 +67,7 @@ pub fn ask_for_routine(edit typed: Text) -> Routine? {
     is_entered = input("Routine", edit typed)
   })
 
-  if is_entered and answer.picture is :routine(routine) { routine } else { none }
+  if is_entered { answer.act } else { none }
 }
 
 // The answer is from before this pass's key. The view runs again after one, so it catches up.
@@ -86,18 +75,22 @@ fn show_form(title: Str, help: Help, answer: Answer, field_count: Size, fields: 
   layout.show(
     help,
     answer.message,
-    content_rows: field_count + least_rows(answer.picture),
+    content_rows: field_count + answer.picture.least_rows(),
     title: () => ui.label(title, style: strong),
     content: () => {
       fields()
-      show_picture(answer.picture)
+      answer.picture.show()
     },
   )
 }
 
 fn answer_pattern(typed: Str) -> Answer {
   pattern = Pattern.parse(typed) catch problem { return answer_problem("", problem, tricks) }
-  Answer { message: messages.for_pattern(pattern), picture: :pattern(pattern) }
+  Answer {
+    message: messages.for_pattern(pattern),
+    picture: :preview(Performance.new(pattern)),
+    act: :pattern(pattern),
+  }
 }
 
 fn answer_bridge(from: Str, to: Str, partners: [Trick]) -> Answer {
@@ -109,12 +102,16 @@ fn answer_bridge(from: Str, to: Str, partners: [Trick]) -> Answer {
   }
 
   message = messages.for_bridges(routine.bridges[0], routine.bridges[1])
-  Answer { message, picture: :bridge(routine) }
+  Answer { message, picture: :preview(after_first_pattern(routine)), act: :bridge(routine) }
 }
 
 fn answer_routine(typed: Str) -> Answer {
   routine = read_routine(typed) catch mistake { return answer_mistake(mistake) }
-  Answer { message: messages.for_routine(routine), picture: :routine(routine) }
+  Answer {
+    message: messages.for_routine(routine),
+    picture: :written_out(routine.sections(), after_first_pattern(routine)),
+    act: :routine(routine, typed),
+  }
 }
 
 fn answer_mistake(mistake: Mistake) -> Answer {
@@ -175,57 +172,9 @@ fn suggesting_input(title: Str, edit field: Field, suggestions: [Trick]) -> Bool
   is_entered
 }
 
-// Arcs, suggestions and all but the first line of a routine make do with the rows that are left.
-fn least_rows(picture: Picture) -> Size {
-  match picture {
-    :suggestions(_) => 0
-    :collision(_, _) => collision.strip_rows.size
-    :pattern(_) | :bridge(_) => stage.strip_rows.size
-    :routine(_) => 1 + stage.strip_rows.size
-  }
-}
-
-fn show_picture(picture: Picture) {
-  match picture {
-    // By itself, the list would take the rows that it wants from the message.
-    :suggestions(suggestions) => ui.with_size((_, _) => list_suggestions(suggestions))
-    :collision(throws, collisions) =>
-      ui.canvas((edit frame) => collision.draw(edit frame, throws, collisions))
-    :pattern(pattern) => preview(Performance.new(pattern))
-    :bridge(routine) => preview_routine(routine)
-    :routine(routine) => ui.with_size((columns, rows) => {
-      max_lines = max(rows - stage.strip_rows.size, 1)
-      for line in outline.lines_of(routine.sections(), columns, max_lines) {
-        ui.styled_text(line, wraps: false)
-      }
-
-      preview_routine(routine)
-    })
-  }
-}
-
-fn preview(performance: Performance) {
-  ui.canvas((edit frame) => stage.draw(edit frame, performance))
-}
-
-// Shows the moment when the first pattern ends.
-fn preview_routine(routine: Routine) {
+fn after_first_pattern(routine: Routine) -> Performance {
   var performance = Performance.of_routine(routine)
   for _ in 0..routine.sections()[0].beats() { performance.step() }
 
-  preview(performance)
-}
-
-fn list_suggestions(suggestions: [Trick]) {
-  ui.column(height: :fill, gap: 1, padding: (0, 1), () => {
-    for group in suggestions.chunks_by(trick => trick.balls) {
-      var runs: List<Run> = [Run { text: "{group[0].balls} balls  ", style: muted }]
-      for trick in group {
-        runs.push(Run { text: trick.digits, style: strong })
-        runs.push(Run { text: if trick.name.is_empty() { "   " } else { " {trick.name}   " } })
-      }
-
-      ui.styled_text(runs)
-    }
-  })
+  performance
 }

@@ -1,4 +1,5 @@
 import ./palette { alarm, good, plain }
+import ./pattern { digits }
 import ./toy { Toy, down, escape, has_line, left, prose, right, row, up }
 
 test "a pattern that collides is shown with its throws, and can't be entered" {

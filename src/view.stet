@@ -34,18 +34,7 @@ pub fn show(edit app: App) {
 }
 
 fn show_form(edit app: App) {
-  if edit app.form is some(:pattern(typed)) {
-    if forms.ask_for_pattern(edit typed) is some(act) { app.start(act) }
-  }
-
-  if edit app.form is some(:bridge(from, to)) {
-    if forms.ask_for_bridge(edit from, edit to) is some(act) { app.start(act) }
-  }
-
-  if edit app.form is some(:routine(typed)) {
-    if forms.ask_for_routine(edit typed) is some(act) { app.start(act) }
-  }
-
+  if edit app.form is some(form) and forms.ask(edit form) is some(act) { app.start(act) }
   if ui.is_pressed(:escape) { app.form = none }
 }
 

@@ -88,10 +88,8 @@ pub fn least_length(from: Schedule, goal: Schedule) -> Size {
 pub fn shortest(from: Schedule, goal: Schedule) -> List<Height>? {
   claim (result is not none) == (from.ball_count() == goal.ball_count())
   claim if result is some(throws) { leads(from.waits, throws, goal.waits) and throws.size <= 9 }
-  claim if result is some(throws) {
-    every beats in 0..throws.size { not late_balls_fit(from.waits, goal.waits, beats) }
-  }
 
+  // No shorter length fits, by what `least_length` claims.
   claim if result is some(throws) { throws.size == least_length(from, goal) }
 
   if from.ball_count() != goal.ball_count() { return none }

@@ -51,13 +51,7 @@ pub fn height_on(throws: [Height], beat: Int) -> Height {
 // these.
 fn find_collisions(throws: [Height]) -> List<Collision> {
   require throws.size > 0
-  claim every found in result {
-    found.first < found.second and landing(throws, found.first) == landing(throws, found.second)
-  }
-
-  claim every first in 0..throws.size, second in first + 1..first + 10 {
-    if landing(throws, first) == landing(throws, second) { result.has(Collision { first, second }) }
-  }
+  claim are_collisions_of(throws, result)
 
   var collisions = List<Collision>()
   for first in 0..throws.size {

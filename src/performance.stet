@@ -154,7 +154,7 @@ pub fn Performance.step(edit self) {
   claim @history == old @history + [old @schedule.waits]
   claim identical(@departures, old @departures)
 
-  proof plan_moves_on(@schedule.waits, @pattern, @departures, @beat)
+  proof waits_follow(@schedule.waits, @pattern, @departures, @beat)
   height = @throw_on(@beat).height
   @history = proof_only(@history + [@schedule.waits])
   @schedule.throw(height)
@@ -325,7 +325,7 @@ pub fn Performance.flights(self, before: Size, after: Size) -> List<Flight> {
   }
 
   for beat in @beat - before..@beat + after {
-    proof plan_moves_on(schedule.waits, @pattern, @departures, beat)
+    proof waits_follow(schedule.waits, @pattern, @departures, beat)
     Throw { height, source } = @throw_on(beat)
     flights.push(Flight { beat, height, source, ball: schedule.ball_at(0) })
     schedule.throw(height)

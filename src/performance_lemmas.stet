@@ -26,16 +26,6 @@ proof fn waits_follow(waits: [Int], pattern: Pattern, departures: Departures, be
   }
 }
 
-proof fn plan_moves_on(waits: [Int], pattern: Pattern, departures: Departures, beat: Int) {
-  require are_planned_waits(waits, pattern, departures, beat), is_free_on(pattern, departures, beat)
-
-  spec height = planned_landing(pattern, departures, beat) - beat
-  claim is_possible(waits, height)
-  claim are_planned_waits(after_throw(waits, height), pattern, departures, beat + 1)
-
-  waits_follow(waits, pattern, departures, beat)
-}
-
 proof fn plan_can_go_back(later: [Int], pattern: Pattern, departures: Departures, beat: Int) {
   require are_planned_waits(later, pattern, departures, beat + 1)
 
@@ -77,7 +67,7 @@ proof fn same_throws_are_free(
 
   prove every beat: Int { is_free_on(pattern, after, beat) }
 
-  plan_moves_on(waits, pattern, after, now)
+  waits_follow(waits, pattern, after, now)
 }
 
 // Whether a throw is free depends only on it and the nine before it.

@@ -109,8 +109,6 @@ fn started(typed: [Entry], starts: [List<Start>], chosen: [Size]) -> List<Entry>
 
   var entries = List<Entry>()
   for at, entry in typed {
-    invariant entries.size == at
-
     // Each entry so far differs from the typed one only in the digit that it starts on.
     invariant every done in 0..at {
       entries[done].rounds == typed[done].rounds

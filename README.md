@@ -1,109 +1,135 @@
 # Juggling Beat by Beat
 
-A terminal toy that steps through juggling patterns written as digits. Each digit says how many beats
-pass before that ball is thrown again. Colored balls fly through their arcs above a strip of booked
-landing beats, beside a juggler who throws them.
+This is a terminal toy for learning how juggling patterns work. Jugglers write a pattern as digits,
+each of which says how many beats pass before that ball is thrown again. You type a pattern, and step
+its colored balls through their arcs above a strip of the beats where they will land. You can rewind,
+change a throw, and find the throws that lead from one pattern into another.
+
+## Juggle a pattern
+Build the toy and start it, in a terminal of 80 columns by 24 rows.
 
     stet build
     tmp/main
 
-It looks best at 80 by 24 or larger, in a font that has Braille dots. A short terminal gives up a
-form's explanation and then the key help, to keep the juggling in sight. The least height that's
-checked to show the fields, the strip and the whole message on each kind of screen is 10 rows, at 80
-columns. At 19 columns, 12 rows do that for a message of up to four lines. A longer one needs more.
+Type `531`, press Enter, and then press → twice to make two throws. This strip appears under the arcs.
 
-## Things to try
-- **Step through a pattern.** Type `531` and Enter. → makes a throw, ← takes it back, and Space plays.
-- **See a collision.** Press `p` and type `543`. All three throws land on beat 6, and are drawn in red.
-- **Change a throw, or improvise.** Rewind to any beat, and press a digit from the `free` row. In the
-  pattern `3`, throw a `5`, and the toy plans `2 2` to get back. Follow it with →, or keep throwing.
-- **Keep a run.** In the pattern `3`, throw `5 3 1 4 4 1` and press `k`. Your throws from beat 1 become
-  the pattern `531441`. To repeat, a run has to end with the beats ahead booked as they were on beat 1.
-  If yours doesn't, the message says what's wrong, and you can throw on or rewind.
-- **Find a bridge.** While juggling `3`, press `b` and type `51`. The bridge is `4`, and the one back is
-  `2`. Enter performs the whole routine.
-- **Make a routine.** Press `r` and type `3x4, 15x3, 441`, where an `x` gives a count of rounds. The toy
-  starts each pattern on the digit that needs the fewest bridge throws in all, so `15` becomes `51`.
-  Only a comma ends a pattern, so `531 441` is one pattern. Spaces are ignored, except between the
-  digits of a count: `3x2 3` is refused, since a comma is probably missing.
+    lands        A   B   C   ·   B   A   ·   ·   ·   ·   ·   ·
+     free                    1   ×   ×   4   5   6   7   8   9
+    throw        5   3   1   5   3   1   5   3   1   5   3   1
+     beat        1   2   3   4   5   6   7   8   9  10  11  12
 
-`+` and `-` change the speed, and `q` quits. While you type for `p` or `b`, ↑ and ↓ go through
-well-known patterns, and back to your own text. Tab moves between fields, and Esc goes back.
+The message below it says `Beat 3: C goes to beat 4 with a 1.`
 
-| Row of the strip | What it shows |
-|-|-|
-| lands | The ball that has booked the beat, or a dot |
-| free | Each height that you can throw now, under the beat where it would land. × is taken |
-| throw | The throws made and planned. Yours are yellow, the way back is cyan, and a bridge is magenta |
+- The `lands` row shows which ball has booked each beat. You threw A with a 5 on beat 1, so it has
+  booked beat 6.
+- The `free` row shows each height that you can throw now, under the beat where it would land. An ×
+  is a beat that's taken.
+- The `throw` row shows the throws that are made and planned. Those that you choose are yellow, a way
+  back to the pattern is cyan, and a bridge is magenta.
+
+Press ← to take a throw back, Space to play or pause, `+` and `-` to change the speed, and `q` to quit.
+
+## Other things to try
+- **See a collision.** Press `p` for a new pattern, and type `543`. All three throws land on beat 6,
+  so they're drawn in red and can't be juggled.
+- **Change a throw, or improvise.** On any beat, press a digit from the `free` row. In the pattern
+  `3`, throw a `5`, and the toy plans `2 2` to get back. Follow that with →, or keep throwing.
+- **Keep a run.** Start the pattern `3`, type `531441` to make those throws, and press `k`. They
+  become the pattern. A run can only be kept if it ends with the same beats ahead booked as on beat 1,
+  by whichever balls.
+- **Find a bridge.** While juggling `3`, press `b` and type `51`. The bridge is `4`, and the one back
+  is `2`. Enter performs them as a routine, which loops.
+- **Make a routine.** Press `r` and type `3x4, 15x3, 441`, where an `x` gives a count of rounds. The
+  toy starts each pattern on the digit that needs the fewest bridge throws in all, so `15` becomes `51`.
+
+While you type for `p` or `b`, ↑ and ↓ go through well-known patterns. Tab moves between fields, and
+Esc goes back. Spaces are ignored, so `531 441` is one pattern. The exception is between the digits of
+a count: `3x2 3` is refused, and you're asked whether a comma is missing.
+
+## Limits
+The toy looks best at 80 by 24 or larger, in a font that has Braille dots. The strip needs 19 columns,
+and the heading needs 40 to be sure of showing your place.
+
+A short terminal gives up its help first. At 80 columns, 10 rows are checked to show the fields, the
+strip and the whole message on each kind of screen. At 19 columns, 12 rows do that for a message of up
+to four lines, and a longer one needs more.
+
+A very long routine is slow to type. Ten varied patterns of 200 digits, at 99 rounds each, were
+measured by hand at 40 to 60 ms a key.
 
 ## What's proved
-The proofs cover the juggling itself, and the three small choices at the end of this list. Reading your
-keys and drawing the screen are only tested.
-- Two balls never land on the same beat.
-- You always have as many balls as the pattern has, however you step, rewind, throw and keep.
-- A row of digits is accepted exactly when none of its throws collide, and then it can be juggled
-  forever. If it's refused, the toy finds every collision that starts in its first round, and no
-  false ones.
-- Your throw is accepted exactly when it's possible: a ball in the hand has to go to a beat that no
-  other has booked, and an empty hand has to throw a 0. A refused throw leaves the juggling as it was.
-- Every throw that's made or planned is possible on its beat, the way back included.
-- After you change a throw, the toy plans a way back, and then the pattern. You rejoin the pattern at
-  the place that it would have reached anyway, and no fewer throws could do that.
-- Stepping, rewinding and throwing the planned height keep all the planned throws.
-- Rewinding puts every ball where it was, however far back you go.
-- A kept pattern has the throws that you made, on the beats where you made them, and only its throws
-  are planned after that. Keeping moves no ball, on your beat or on any that you rewind to.
-- A run of one or more throws is kept exactly when it doesn't collide as it repeats, and your balls
-  have booked just the beats that it needs to start again. A refused run leaves the juggling as it was.
-- A bridge is found exactly when two patterns have the same number of balls. Its throws lead from
-  the end of one into the start of the other, and no shorter bridge does.
-- Patterns make a routine exactly when there are two or more, and all have the same number of balls.
-  It never collides, however often it goes round.
-- A routine has each of your patterns, in your order, for exactly its number of whole rounds. After
-  each comes only the bridge that `b` gives into the next, and from the last into the first. `b` keeps
-  the patterns as typed, and `r` changes only the digit that each starts on.
-- In a routine from `r`, no other choice of starts and bridges has fewer bridge throws.
-- `b` gives each pattern the usual number of rounds: two, or as many more as it takes to last 8 beats.
-- Going through suggestions never changes the text that a field holds as yours. If that isn't empty,
-  one step away from it and one step back restores it exactly, so long as no suggestion is there twice.
-- The digits that are chosen for a single pattern's heading include your place. Given three columns or
-  more, they fit with their `…`.
-- Help is given no more rows than are spare, and the explanation has none unless all the help fits.
-  Counting the spare rows is only tested.
+The proofs are about the rules below, and not about reading your keys or drawing the screen. None of
+them rests on a check that's made as the toy runs, though its counts and its drawing have the usual
+checks for overflow and for an index that's out of range.
 
-## What's checked as it runs
-No rule above rests on such a check. The toy still checks each throw as it's made and each routine as
-it's put together, and those checks are proved never to fail. Its counts and its drawing have the
-usual checks for overflow and for an index that's out of range.
+**Patterns**
+- Two balls never land on the same beat, and you always have as many balls as the pattern has.
+- A row of digits is accepted exactly when none of its throws collide, and then it can be juggled
+  forever. Otherwise the toy finds every collision that starts in its first round, and no false ones.
+
+**Throwing, rewinding and keeping**
+- Your throw is accepted exactly when it's possible: a ball has to go to a beat that no other has
+  booked, and an empty hand has to throw a 0. Every throw that the toy plans is possible too.
+- After a changed throw, the toy plans the fewest throws that rejoin the pattern at the place that it
+  would have reached anyway.
+- Rewinding puts every ball where it was. Stepping, rewinding and throwing the planned height all
+  keep the later throws.
+- A run is kept exactly when it has a throw, doesn't collide as it repeats, and your balls have booked
+  just the beats that it needs to start again. Its throws, on their beats, are then the whole plan,
+  and no ball moves.
+- A refused throw or run leaves the juggling as it was.
+
+**Bridges and routines**
+- A bridge is found exactly when two patterns have the same number of balls. It leads from the end of
+  one into the start of the other, and no shorter bridge does.
+- Patterns make a routine exactly when there are two or more, all with the same number of balls. It
+  never collides. It has each pattern in your order for exactly its rounds, followed only by the bridge
+  that `b` gives into the next, or from the last into the first.
+- `b` keeps the patterns as typed, and gives each two rounds, or as many more as it takes to last 8
+  beats. `r` changes only the digit that each starts on, and no other choice has fewer bridge throws.
+
+**Choices for the screen**
+- Going through suggestions never changes the text that a field holds as yours. If that isn't empty
+  and no suggestion is there twice, a step away and a step back shows it again.
+- The digits chosen for a single pattern's heading include your place, and fit with their `…` if they
+  have three columns or more.
+- Help gets no more rows than were counted as spare, and a form's explanation gets none unless all the
+  help fits.
 
 ## What's only tested
-- Reading what you type and handing it to the rules, and what each key does: pausing, speed, and
-  stopping a rewind at beat 1. That includes a routine's commas and counts, giving the usual rounds
-  to a pattern with no count, which mistake is named, and what its form opens with. It also includes
-  that `k` ends a routine, and what `b` and `r` offer after it.
-- The order of a field's stops, that going round them always passes your own text, and that no
-  suggestion is there twice.
-- Everything on the screen. The strip and the arcs are read cell by cell after generated moves, to
-  check that each height, letter and arc is at its beat. The strip and a collision are checked to be
-  in sight from 19 columns up. There are also tests of the colors, of each ball's path in the
-  juggler's hands, of the heading's mark and of the messages. Your place in a pattern, and a
-  routine's current part, are checked to be in sight from 40 columns up. What gives way on a short
-  terminal is checked at each height, from 19 columns up.
-- Which collision you're told of, and the reason that's given for a refused throw or run.
-- That the runs which are kept are just those that you could go on repeating, and that they end with
-  the beats booked as on beat 1.
-- Which throws are marked as yours or as a bridge, and which ball each arc belongs to.
-- That the bridge chosen among several shortest is the one that NOTES.md describes, and that
-  the starts chosen on a tie are too.
-- That ten patterns of 200 digits get an answer. Its speed was only measured by hand: about 40 ms a key
-  for very varied patterns, at 99 rounds each.
+- **Keys and typing.** Tests cover what each key does, what each form opens with, the order of the
+  suggestions, and reading your text, with a routine's commas and counts, into patterns and rounds.
+- **The screen.** Tests read back the strip, the arcs, the juggler, the heading and the colors,
+  including whose each throw is. They also check what stays in sight on narrow and short terminals,
+  and so the counting of spare rows.
+- **The messages.** Tests check their words, and which collision, mistake or reason is named.
+- **Runs.** Tests check that the runs which are kept are just those that you could go on repeating,
+  and that they end with the beats booked as on beat 1.
+- **Ties.** Tests check that equally short bridges and equally good starts are chosen by the rules
+  under "Ties" in NOTES.md.
+- **Large inputs.** test/run.stet types a 99,000-digit pattern, a run of 3,000 throws and ten patterns
+  of 200 digits into the built program.
 
-Stepping, rewinding and improvising are also compared with a plain history of landings, the ways back
-and the bridges with a breadth-first search, and a routine's starts with trying them all.
+The proved rules are also compared with slow, plain models, such as a breadth-first search for bridges.
+To check everything, run `stet prove --thorough` and then `stet test --thorough --scripts`.
 
 ## The code
-The rules are in src/schedule.stet, pattern.stet, bridge.stet, routine.stet and performance.stet,
-which know nothing of the screen. notation.stet reads a typed routine, and joining.stet chooses its
-starts, by the search in tour.stet. Their longer proofs are in the files that end in _lemmas.stet.
-src/app.stet has the toy's state, and src/view.stet its keys and the way into the modules that draw.
-field.stet holds your text among the suggestions, and layout.stet shares out a screen's rows.
+NOTES.md has the toy's other rules. The modules are in src/, and the longer proofs are in the files
+that end in _lemmas.stet.
+
+| Job | Modules |
+|-|-|
+| The rules of juggling, which know nothing of the screen | schedule, pattern, bridge, routine, performance |
+| Reading a typed routine, and searching for its best starts | notation, joining, tour |
+| The terminal, the toy's state and its keys | main, app, view |
+| A form's fields, judging their text, and what's drawn for it | forms, field, verdict, picture |
+| The well-known patterns | repertoire |
+| Sharing out the screen's rows, the top line, and the words of the message | layout, heading, messages |
+| A routine's parts in a row, and breaking lines between phrases | outline, wrapping |
+| The picture of a performance | stage, strip, juggler |
+| The picture of a collision | collision |
+| What both pictures are drawn with | framing, axis, arcs, plot, palette |
+
+A module's tests are in the .tests file beside it, and keeping.tests follows `k` through the whole toy.
+They share helpers.tests, which has samples and plain models, and toy.tests, which presses the toy's
+keys and reads its screen.

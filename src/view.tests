@@ -9,6 +9,20 @@ test "the strip shows the booked beats, the free heights and the throws to come"
   expect screen.contains("3 balls") and screen.contains("Beat 1: A goes to beat 6 with a 5.")
 }
 
+test "the example in README.md runs as it's shown" {
+  var toy = Toy.new()
+  screen = toy.press("531\r{right}{right}")
+  shown = [
+    "lands        A   B   C   ·   B   A   ·   ·   ·   ·   ·   ·",
+    " free                    1   ×   ×   4   5   6   7   8   9",
+    "throw        5   3   1   5   3   1   5   3   1   5   3   1",
+    " beat        1   2   3   4   5   6   7   8   9  10  11  12",
+  ]
+  for at, line in shown { expect screen.lines()[16 + at].trim_end().ends_with(line) }
+
+  expect screen.contains("Beat 3: C goes to beat 4 with a 1.")
+}
+
 test "a step books a beat, and a rewind brings back the same screen" {
   var toy = Toy.juggling("51")
   start = toy.screen()
